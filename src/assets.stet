@@ -1,0 +1,66 @@
+// The list of assets, and how it's read from CSV.
+import csv
+import ./units { ByteCount, Milliseconds, WrittenSize }
+
+pub data Asset {
+  name: Text,
+  size: ByteCount,
+  unpack: Milliseconds,  // how long it takes to unpack
+  needed: Milliseconds,  // when it's first needed, from the start of play
+}
+
+type Name = Text where not it.is_blank(), "can't be blank"
+
+data Row { name: Name, size: WrittenSize, unpack_ms: Milliseconds, needed_ms: Milliseconds }
+Row is csv.Csv
+
+pub table ListError | message: LogLine {
+  empty             | "the list has no assets"
+  too_many_bytes    | "the sizes add up to more than can be counted"
+  too_much_time     | "the unpacking times add up to more than can be counted"
+}
+
+pub ListError is Shown {
+  fn text(self) -> LogLine { @message }
+}
+
+// Returns the assets in read order. Their total size and total unpacking time each fit in 64 bits,
+// which is what keeps the later arithmetic from overflowing.
+pub fn parse(text: Str) -> List<Asset> {
+  var reader = csv.named_reader(text, ',')
+  reader.rename_columns(name => name.trim().lower_ascii())
+
+  var assets = List<Asset>(), total_size = 0, total_unpack = 0
+  while reader.next() {
+    row = reader.decode<Row>(csv.RecordOptions { trim_cells: true })
+    total_size = total_size.checked_add(row.size.bytes) else fail ListError.too_many_bytes
+    total_unpack = total_unpack.checked_add(row.unpack_ms.units) else fail ListError.too_much_time
+    assets.push(Asset {
+      name: printable(row.name),
+      size: row.size.bytes,
+      unpack: row.unpack_ms,
+      needed: row.needed_ms,
+    })
+  }
+
+  if assets.is_empty() { fail ListError.empty }
+  assets
+}
+
+// Replaces the characters that a terminal would obey, or that XML forbids.
+fn printable(name: Str) -> Text {
+  var safe = ""
+  for char in name.chars {
+    is_unsafe = char.is_unsafe_to_print() or char is '\u{fffe}' | '\u{ffff}'
+    safe.push_char(if is_unsafe { '\u{fffd}' } else { char })
+  }
+
+  safe
+}
+
+pub fn too_large(assets: [Asset], buffer: ByteCount) -> List<Asset> {
+  claim every asset in assets { result.has(asset) == (asset.size > buffer) }
+  claim every asset in result { assets.has(asset) }
+
+  assets.filter(asset => asset.size > buffer)
+}

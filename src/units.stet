@@ -1,0 +1,60 @@
+// The quantities that the user writes: sizes, speeds and times.
+import settings
+
+pub type ByteCount = Int where it >= 0
+pub type BytesPerSecond = Int where it >= 1
+
+// With six places, a value's `units` are nanoseconds.
+pub type Milliseconds = Decimal(6) where it >= 0, "can't be negative"
+
+// A size as it's written, such as 4096, 12.5MB or 64MiB.
+pub data WrittenSize { bytes: ByteCount }
+
+pub WrittenSize is Shown {
+  fn text(self) -> Text { size_text(@bytes) }
+}
+
+pub WrittenSize is FromText {
+  misfit = "must be a size, such as 4096, 12.5MB or 64MiB"
+
+  fn read(text: Str) -> WrittenSize? {
+    WrittenSize { bytes: try settings.SizeBase.decimal.parse_size(text) }
+  }
+}
+
+// A speed as it's written, such as 100MB/s. The "/s" may be left out.
+pub data WrittenSpeed { bytes_per_second: BytesPerSecond }
+
+pub WrittenSpeed is Shown {
+  fn text(self) -> Text { speed_text(@bytes_per_second) }
+}
+
+pub WrittenSpeed is FromText {
+  misfit = "must be a speed above zero, such as 100MB/s"
+
+  fn read(text: Str) -> WrittenSpeed? {
+    size = try WrittenSize.read(text.trim_suffix("/s"))
+    WrittenSpeed { bytes_per_second: try BytesPerSecond.of(size.bytes) }
+  }
+}
+
+table Unit | symbol: Str | digits: Int {
+  terabyte | "TB"        | 12
+  gigabyte | "GB"        | 9
+  megabyte | "MB"        | 6
+  kilobyte | "kB"        | 3
+}
+
+// This doesn't round, so an asset that's one byte too large doesn't look as if it fits.
+pub fn size_text(bytes: ByteCount) -> Text {
+  for unit in Unit.all {
+    scale = 10.pow(unit.digits)
+    if bytes < scale { continue }
+    number = "{bytes / scale}.{(bytes % scale).zero_pad(unit.digits)}"
+    return "{number.without_trailing_zeros()} {unit.symbol}"
+  }
+
+  "{bytes} B"
+}
+
+pub fn speed_text(speed: BytesPerSecond) -> Text { "{size_text(speed)}/s" }

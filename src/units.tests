@@ -1,0 +1,18 @@
+expect size_text(0) == "0 B"
+expect size_text(999) == "999 B"
+expect size_text(100_000) == "100 kB"
+expect size_text(64_000_001) == "64.000001 MB"
+expect speed_text(2_400_000_000) == "2.4 GB/s"
+
+expect WrittenSize.read("12.5MB")?.bytes == 12_500_000
+expect WrittenSize.read("64 MiB")?.bytes == 67_108_864
+expect WrittenSpeed.read("100MB/s")?.bytes_per_second == 100_000_000
+expect WrittenSpeed.read("100MB")?.bytes_per_second == 100_000_000
+
+test "what isn't a speed is refused" {
+  expect WrittenSpeed.read(each("", "0", "0MB/s", "-5MB/s", "fast", "1e30")) is none
+}
+
+test "a printed size reads back the same" (bytes: Size) {
+  expect WrittenSize.read(size_text(bytes))?.bytes == bytes
+}
