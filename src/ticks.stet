@@ -18,3 +18,5 @@ pub proof fn a_drive_reads_its_speed_in_a_second(drive: Drive) {
   claim read_time(drive.speed) == drive.ticks(1000)
   claim drive.ticks(1000) == 1000 * drive.ticks_per_ms()
 }
+
+pub fn Drive.ms_rounded_up(self, time: Ticks) -> i128 { -(-time).floor_div(@ticks_per_ms()) }

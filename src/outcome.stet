@@ -1,0 +1,67 @@
+// All that's worked out for one drive.
+import ./assets { Asset }
+import ./pipeline
+import ./playback { Delivery, Stall }
+import ./ticks { Drive, Ticks }
+import ./units { ByteCount, Milliseconds }
+
+// What the drives that are compared have in common.
+pub data Setup {
+  assets: List<Asset>,
+  buffer: ByteCount,
+  loading_screen: Milliseconds = 0,  // the one that stalls and shortfalls are shown for
+}
+
+pub data Outcome {
+  drive: Drive,
+  deliveries: List<Delivery>,  // in read order, like the assets
+  head_start_ms: i128,
+  deciding_asset: Size?,
+  play_start: Ticks,
+  stalls: List<Stall>,
+}
+
+// Every asset has to fit in the buffer.
+pub fn Setup.run_on(self, drive: Drive) -> Outcome {
+  passages = pipeline.run(@assets, drive, @buffer)
+  deliveries = List.filled_by(@assets.size, at => Delivery {
+    size: @assets[at].size,
+    needed: drive.ticks(@assets[at].needed),
+    delivered: passages[at].delivered,
+  })
+
+  play_start = drive.ticks(@loading_screen)
+  Outcome {
+    drive,
+    head_start_ms: playback.shortest_head_start_ms(deliveries, drive),
+    deciding_asset: playback.deciding_asset(deliveries),
+    play_start,
+    stalls: playback.stalls(deliveries, play_start),
+    deliveries,
+  }
+}
+
+pub fn Outcome.last_delivery(self) -> Ticks { @deliveries.last()?.delivered else 0 }
+
+pub fn Outcome.stalled_ms(self) -> i128 {
+  @drive.ms_rounded_up(@stalls.sum(stall => stall.to - stall.from))
+}
+
+// `stall_ms` is zero if play's wait for other assets covers this one's lateness.
+pub data LateAsset { asset: Size, late_ms: i128, stall_ms: i128 }
+
+// Returns the late assets in the order that play needs them.
+pub fn Outcome.late_assets(self) -> List<LateAsset> {
+  var waits = List.filled(@deliveries.size, i128(0))
+  for stall in @stalls { waits[stall.asset] = stall.to - stall.from }
+
+  var late = List<LateAsset>()
+  for asset, delivery in @deliveries {
+    late_ms = @drive.ms_rounded_up(delivery.lateness(@play_start))
+    if late_ms > 0 {
+      late.push(LateAsset { asset, late_ms, stall_ms: @drive.ms_rounded_up(waits[asset]) })
+    }
+  }
+
+  late.sorted_by(entry => @deliveries[entry.asset].needed)
+}
