@@ -15,6 +15,7 @@ data Row { name: Name, size: WrittenSize, unpack_ms: Milliseconds, needed_ms: Mi
 Row is csv.Csv
 
 pub table ListError | message: LogLine {
+  not_utf8          | "the list isn't UTF-8 text"
   empty             | "the list has no assets"
   too_many_bytes    | "the sizes add up to more than can be counted"
   too_much_time     | "the unpacking times add up to more than can be counted"

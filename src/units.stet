@@ -58,3 +58,5 @@ pub fn size_text(bytes: ByteCount) -> Text {
 }
 
 pub fn speed_text(speed: BytesPerSecond) -> Text { "{size_text(speed)}/s" }
+
+pub fn ms_text<T: Shown>(ms: T) -> Text { "{"{ms}".without_trailing_zeros().with_commas()} ms" }

@@ -3,6 +3,8 @@ expect size_text(999) == "999 B"
 expect size_text(100_000) == "100 kB"
 expect size_text(64_000_001) == "64.000001 MB"
 expect speed_text(2_400_000_000) == "2.4 GB/s"
+expect ms_text(12_000) == "12,000 ms"
+expect ms_text(Milliseconds.units(1_500_000)) == "1.5 ms"
 
 expect WrittenSize.read("12.5MB")?.bytes == 12_500_000
 expect WrittenSize.read("64 MiB")?.bytes == 67_108_864

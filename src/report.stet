@@ -1,0 +1,52 @@
+// The results in words.
+import unicode
+import ./outcome { Outcome, Setup }
+import ./units { ms_text, size_text, speed_text }
+
+pub fn describe(setup: Setup) -> Text {
+  count = setup.assets.size.with_noun("asset", "assets")
+  total = size_text(setup.assets.sum(asset => asset.size))
+  "{count}, {total} in all, through a buffer of {size_text(setup.buffer)}"
+}
+
+pub fn loading_screen(setup: Setup) -> Text {
+  if setup.loading_screen == 0 { return "no loading screen" }
+  "a loading screen of {ms_text(setup.loading_screen)}"
+}
+
+// A table that compares the drives, and then every late asset on each.
+pub fn summary(setup: Setup, outcomes: [Outcome]) -> Text {
+  var text = "{describe(setup)}\n\n{comparison(setup, outcomes)}"
+  for outcome in outcomes {
+    if outcome.stalls.is_empty() { continue }
+    text.add("\nLate at {speed_text(outcome.drive.speed)} with {loading_screen(setup)}:\n")
+    text.add(late_table(setup, outcome))
+  }
+
+  text
+}
+
+fn comparison(setup: Setup, outcomes: [Outcome]) -> Text {
+  var rows: List<List<Text>> = [["drive", "head start", "stalls", "set by"]]
+  for outcome in outcomes {
+    rows.push([
+      speed_text(outcome.drive.speed),
+      ms_text(outcome.head_start_ms),
+      outcome.stalls.size.with_commas(),
+      if outcome.deciding_asset is some(asset) { setup.assets[asset].name } else { "-" },
+    ])
+  }
+
+  unicode.format_table(rows, [:left, :right, :right])
+}
+
+fn late_table(setup: Setup, outcome: Outcome) -> Text {
+  var rows: List<List<Text>> = [["needed at", "late by", "stall", "asset"]]
+  for late in outcome.late_assets() {
+    asset = setup.assets[late.asset]
+    stall = if late.stall_ms > 0 { ms_text(late.stall_ms) } else { "-" }
+    rows.push([ms_text(asset.needed), ms_text(late.late_ms), stall, asset.name])
+  }
+
+  unicode.format_table(rows, [:right, :right, :right])
+}
