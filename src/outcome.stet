@@ -1,5 +1,6 @@
 // All that's worked out for one drive.
 import ./assets { Asset }
+import ./bottlenecks { Stretch }
 import ./pipeline
 import ./playback { Delivery, Stall }
 import ./ticks { Drive, Ticks }
@@ -15,6 +16,7 @@ pub data Setup {
 pub data Outcome {
   drive: Drive,
   deliveries: List<Delivery>,  // in read order, like the assets
+  stretches: List<Stretch>,
   head_start_ms: i128,
   deciding_asset: Size?,
   play_start: Ticks,
@@ -33,6 +35,7 @@ pub fn Setup.run_on(self, drive: Drive) -> Outcome {
   play_start = drive.ticks(@loading_screen)
   Outcome {
     drive,
+    stretches: bottlenecks.stretches(passages),
     head_start_ms: playback.shortest_head_start_ms(deliveries, drive),
     deciding_asset: playback.deciding_asset(deliveries),
     play_start,

@@ -8,7 +8,7 @@ import ./units { ByteCount }
 pub data Passage { read_start: Ticks, read_end: Ticks, unpack_start: Ticks, delivered: Ticks }
 
 // This stands for the passage before the first: both stages are free from the start.
-const idle = Passage { read_start: 0, read_end: 0, unpack_start: 0, delivered: 0 }
+pub const idle = Passage { read_start: 0, read_end: 0, unpack_start: 0, delivered: 0 }
 
 // Returns a passage for each asset.
 pub fn run(assets: [Asset], drive: Drive, buffer: ByteCount) -> List<Passage> {
