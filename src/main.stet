@@ -3,7 +3,8 @@ import cli
 import io
 import system
 import ./assets { Asset }
-import ./outcome { Setup }
+import ./chart/page
+import ./outcome { Outcome, Setup }
 import ./report
 import ./ticks { Drive }
 import ./units { ByteCount, Milliseconds, WrittenSize, WrittenSpeed, size_text }
@@ -18,6 +19,7 @@ data Options {
   drives: Speeds,                 // a drive's speed, such as 100MB/s; repeat it to compare
   buffer: WrittenSize,            // the buffer's size, such as 64MB
   loading_screen: Milliseconds?,  // show the stalls that a loading screen this long leaves
+  out: cli.File?,                 // save the SVG here, and print a summary in its place
 }
 
 type Speeds = List<WrittenSpeed> where it.size > 0
@@ -27,6 +29,8 @@ Options is cli.Cli {
   drives as "-d --drive SPEED",
   buffer as "-b --buffer SIZE",
   loading_screen as "-l --loading-screen MS"
+
+  out as "-o --out FILE"
 }
 
 const exit_too_large: u8 = 1
@@ -36,6 +40,10 @@ const exit_output_lost: u8 = 3
 fn main() -> u8 {
   options = cli.read<Options>("loadchart") catch e { return cli.report(e) }
   list = read_list(options.list.path()) catch e { return complain(exit_bad_input, "{e}") }
+  if is_same_file(options.list.path(), options.out?.path()) {
+    return complain(exit_bad_input, "--out would overwrite the list of assets")
+  }
+
   setup = Setup {
     assets: list,
     buffer: options.buffer.bytes,
@@ -46,7 +54,7 @@ fn main() -> u8 {
   if not too_large.is_empty() { return name_too_large(too_large, setup.buffer) }
 
   outcomes = options.drives.map(speed => setup.run_on(Drive { speed: speed.bytes_per_second }))
-  io.with_stdout(add => add(report.summary(setup, outcomes))) catch e {
+  write_results(options.out?.path(), setup, outcomes) catch e {
     return complain(exit_output_lost, "{e}")
   }
 
@@ -57,6 +65,16 @@ fn main() -> u8 {
 fn read_list(path: Path?) -> List<Asset> {
   text = io.reader_or_stdin(path).read_all().into_text() else fail assets.ListError.not_utf8
   assets.parse(text)
+}
+
+// If `out` can't even be looked at, saving to it will say why.
+fn is_same_file(list: Path?, out: Path?) -> Bool {
+  list is some(input) and out is some(output) and (io.is_same_file(input, output) catch _ { false })
+}
+
+fn write_results(out: Path?, setup: Setup, outcomes: [Outcome]) {
+  io.save_or_print(out, add => add(page.draw(setup, outcomes)))
+  if out is not none { io.with_stdout(add => add(report.summary(setup, outcomes))) }
 }
 
 fn name_too_large(too_large: [Asset], buffer: ByteCount) -> u8 {

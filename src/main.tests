@@ -1,5 +1,5 @@
 // These tests run the real main on a simulated machine.
-import server/scenarios { CommandResult, run_command, start_command, write_file }
+import server/scenarios { CommandResult, read_file, run_command, start_command, write_file }
 
 const level = """
   name,size,unpack_ms,needed_ms
@@ -35,13 +35,34 @@ test "drives are compared, and late assets are named" with scenarios {
 
     """
   with_tool(() => {
-    expect run_command("level.csv -d 100MB/s -d 1GB/s -b 80MB") == CommandResult { stdout: summary }
+    expect run_command("level.csv -d 100MB/s -d 1GB/s -b 80MB -o c.svg")
+      == CommandResult { stdout: summary }
+  })
+}
+
+test "the chart is printed, or saved if there's a file for it" with scenarios {
+  with_tool(() => {
+    printed = run_command("level.csv -d 100MB/s -b 80MB")
+    expect printed.exit_code == 0 and printed.stderr == ""
+    expect printed.stdout.starts_with("<svg ") and printed.stdout.contains(">Head start 201 ms<")
+    expect run_command("level.csv -d 100MB/s -b 80MB -o c.svg").exit_code == 0
+    expect read_file("c.svg") == printed.stdout
+  })
+}
+
+test "a chart that can't be saved is reported, and never replaces the list" with scenarios {
+  with_tool(() => {
+    command = "level.csv -d 1GB/s -b 1GB -o"
+    expect run_command("{command} no/c.svg") == refusal(3, "\"no/c.svg\": no such file or folder")
+    expect run_command("{command} ./level.csv")
+      == refusal(2, "--out would overwrite the list of assets")
+    expect read_file("level.csv") == level
   })
 }
 
 test "a loading screen as long as the head start leaves nothing late" with scenarios {
   with_tool(() => {
-    command = "- -d 100MB/s -b 80MB --loading-screen"
+    command = "- -d 100MB/s -b 80MB -o c.svg --loading-screen"
     expect run_command("{command} 200", input: level).stdout.ends_with("1 ms   1 ms  boss\n")
     expect run_command("{command} 201", input: level).stdout.lines().size == 4
   })

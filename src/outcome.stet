@@ -44,6 +44,8 @@ pub fn Setup.run_on(self, drive: Drive) -> Outcome {
   }
 }
 
+pub fn Outcome.head_start(self) -> Ticks { @head_start_ms * @drive.ticks_per_ms() }
+
 pub fn Outcome.last_delivery(self) -> Ticks { @deliveries.last()?.delivered else 0 }
 
 pub fn Outcome.stalled_ms(self) -> i128 {

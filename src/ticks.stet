@@ -20,3 +20,6 @@ pub proof fn a_drive_reads_its_speed_in_a_second(drive: Drive) {
 }
 
 pub fn Drive.ms_rounded_up(self, time: Ticks) -> i128 { -(-time).floor_div(@ticks_per_ms()) }
+
+// This is only for drawing. No reported number goes through a float.
+pub fn Drive.approximate_ms(self, time: Ticks) -> F64 { F64(time) / F64(@ticks_per_ms()) }

@@ -1,0 +1,61 @@
+import ../samples { listed }
+import ../ticks { Drive }
+
+fn chart(
+  rows: Str,
+  speeds: [Int] = [1000],
+  buffer: Int = Int.max_value(),
+  screen_ms: Int = 0,
+) -> Text {
+  loading_screen = units.Milliseconds.units(screen_ms * 1_000_000)
+  setup = Setup { assets: listed(rows), buffer, loading_screen }
+  draw(setup, speeds.map(speed => setup.run_on(Drive { speed })))
+}
+
+// Returns every piece of the text that lies between the two markers.
+fn between(text: Str, start: Str, end: Str) -> List<Text> {
+  text.split_text(start).list()[1..].map(piece => "{piece.cut_text(end).0}")
+}
+
+fn groups(picture: Str, name: Str) -> Text {
+  between(picture, "<g class='{name}'", "</g>").join("")
+}
+
+fn paths(picture: Str, group: Str) -> List<Text> { between(groups(picture, group), " d='", "'") }
+
+fn words(picture: Str) -> List<Text> {
+  between(picture, "<text ", "</text>").map(element => "{element.cut('>').1 else ""}")
+}
+
+// These arrive at 15 and 36 ms. The axes end at 40, so a millisecond is 11 pixels and a byte is 7.
+const pair = "a,10,5,20 b,25,1,30"
+
+test "delivery and demand are running totals" {
+  picture = chart(pair)
+  expect paths(picture, "delivery") == ["M0 280H165V210H396V35H440"]
+  expect paths(picture, "demand") == ["M0 280H220V210H330V35H440"]
+  expect paths(picture, "shifted-demand") == ["M0 280H286V210H396V35H440"]
+  expect paths(chart(pair, screen_ms: 2), "demand") == ["M0 280H242V210H352V35H440"]
+}
+
+test "drives stand side by side, on the same axes" {
+  picture = chart(pair, [5000, 1000])
+  expect between(picture, "<g class='panel' transform='translate(", ")") == ["104 112", "644 112"]
+  expect words(picture).filter(line => line.starts_with("Head start "))
+    == ["Head start 0 ms", "Head start 6 ms"]
+  grids = between(picture, "<g class='grid'", "</g>")
+  expect grids[0] == grids[1]
+}
+
+test "a need far in the future doesn't squash the loading" {
+  picture = chart("a,10,0,10 credits,10,0,7200000")
+  expect words(groups(picture, "grid")).last() == "40 ms"
+  expect paths(picture, "demand") == ["M0 280H110V168H440"]
+}
+
+test "the smallest and largest numbers can be drawn" {
+  longest = "9223372036854.775807"
+  rows = each("a,0,0,0", "a,9e18,{longest},0 b,0,0,{longest}")
+  picture = chart(rows, [1, Int.max_value()], screen_ms: each(0, 9_223_372_036_854))
+  expect picture.ends_with("</svg>\n") and not picture.contains("NaN")
+}
