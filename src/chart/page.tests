@@ -23,6 +23,16 @@ fn groups(picture: Str, name: Str) -> Text {
 
 fn paths(picture: Str, group: Str) -> List<Text> { between(groups(picture, group), " d='", "'") }
 
+// Describes each of a group's rectangles by its color and its left and right edges.
+fn bars(picture: Str, group: Str) -> List<Text> {
+  between(groups(picture, group), "<path d='M", "/>").map(bar => {
+    color = svg.Color.all.first_where(one => bar.contains(one.hex)) else panic("it has a color")
+    left = bar.cut(' ').0.to_int() else panic("it has an x")
+    width = between(bar, "h", "v")[0].to_int() else panic("it has a width")
+    "{color.name} {left}..{left + width}"
+  })
+}
+
 fn words(picture: Str) -> List<Text> {
   between(picture, "<text ", "</text>").map(element => "{element.cut('>').1 else ""}")
 }
@@ -32,15 +42,27 @@ const pair = "a,10,5,20 b,25,1,30"
 
 test "delivery and demand are running totals" {
   picture = chart(pair)
-  expect paths(picture, "delivery") == ["M0 280H165V210H396V35H440"]
+  expect paths(picture, "delivery") == ["M0 280H165V210H385", "M385 210H396V35H396", "M396 35H440"]
   expect paths(picture, "demand") == ["M0 280H220V210H330V35H440"]
   expect paths(picture, "shifted-demand") == ["M0 280H286V210H396V35H440"]
   expect paths(chart(pair, screen_ms: 2), "demand") == ["M0 280H242V210H352V35H440"]
 }
 
+test "each stretch has its bottleneck's color" {
+  picture = chart("a,10,8,0 b,10,8,0", buffer: 19)
+  expect bars(picture, "bottleneck") == ["blue 0..220", "amber 220..308", "green 308..396"]
+  expect between(groups(picture, "delivery"), "stroke='", "'")
+    == [svg.Color.blue, :amber, :green, :idle].map(color => "{color.hex}")
+}
+
+test "stretches that are thinner than a pixel show the commonest bottleneck" {
+  rows = List.filled(2000, "a,1,9,0").join(" ")
+  expect bars(chart(rows, buffer: 1), "bottleneck") == ["green 0..440"]
+}
+
 test "drives stand side by side, on the same axes" {
   picture = chart(pair, [5000, 1000])
-  expect between(picture, "<g class='panel' transform='translate(", ")") == ["104 112", "644 112"]
+  expect between(picture, "<g class='panel' transform='translate(", ")") == ["104 156", "644 156"]
   expect words(picture).filter(line => line.starts_with("Head start "))
     == ["Head start 0 ms", "Head start 6 ms"]
   grids = between(picture, "<g class='grid'", "</g>")

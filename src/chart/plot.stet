@@ -2,7 +2,8 @@
 import markup
 import ../outcome { Outcome }
 import ../ticks { Ticks }
-import ./frame { Curve, Frame }
+import ./bands
+import ./frame { Curve, Frame, height }
 import ./svg { Pen }
 
 pub const demand_pen = Pen { color: :ink, width: 1.5 }
@@ -30,7 +31,17 @@ pub fn delivery_curve(frame: Frame, outcome: Outcome) -> Curve {
   frame.running_total(outcome.deliveries.map(one => (frame.ms(one.delivered), Int(one.size))))
 }
 
+// The curve takes its bottleneck's color, and turns gray once everything is delivered.
 fn delivery(frame: Frame, outcome: Outcome) -> Html {
   curve = delivery_curve(frame, outcome)
-  svg.group("delivery", [svg.line(curve.path(), Pen { color: :idle, width: 2.5 })])
+  var fills = List<Html>(), lines = List<Html>(), loaded = 0
+  for band in bands.of_bottlenecks(frame, outcome.stretches) {
+    path = curve.path(band.left, band.right)
+    fills.push(svg.area("{path}V{height}H{band.left}", band.color, 0.22))
+    lines.push(svg.line(path, Pen { color: band.color, width: 2.5 }))
+    loaded = band.right
+  }
+
+  lines.push(svg.line(curve.path(left: loaded), Pen { color: :idle, width: 2.5 }))
+  Html.join([svg.group("delivered", fills), svg.group("delivery", lines)])
 }

@@ -7,6 +7,9 @@ pub table Color | hex: Str {
   muted         | "#626d7d"
   idle          | "#aab2bf"
   grid          | "#e7eaef"
+  blue          | "#2c6ecb"
+  green         | "#0f9d84"
+  amber         | "#eba117"
 }
 
 pub data Rect { x: Int, y: Int, width: Int, height: Int }

@@ -1,0 +1,26 @@
+// The bars below a plot, which share its time axis.
+import markup
+import ../outcome { Outcome }
+import ./bands { Band }
+import ./frame { Frame }
+import ./svg { Font, Rect }
+
+const thickness = 12
+const pitch = 18
+pub const height = pitch
+
+pub fn draw(axes: Frame, outcome: Outcome) -> List<Html> {
+  [strip(0, "bottleneck", bands.of_bottlenecks(axes, outcome.stretches))]
+}
+
+fn strip(row: Int, label: Str, colored: [Band]) -> Html {
+  var parts = colored.map(band => {
+    svg.rect(
+      Rect { x: band.left, y: 0, width: band.right - band.left, height: thickness },
+      band.color,
+    )
+  })
+
+  parts.push(svg.text(-8, 10, label, Font { size: 11, color: :muted, anchor: :end }))
+  svg.group(label.replace(" ", "-"), parts, y: row * pitch)
+}
