@@ -1,6 +1,8 @@
 // Turns stretches of time into bands of color.
 import ../bottlenecks { Bottleneck, Stretch }
-import ./frame { Frame }
+import ../playback { Stall }
+import ../ticks { Ticks }
+import ./frame { Frame, width }
 import ./svg { Color }
 
 pub data Band { left: Int, right: Int, color: Color }
@@ -19,22 +21,35 @@ pub fn of_bottlenecks(frame: Frame, stretches: [Stretch]) -> List<Band> {
   for stretch in stretches {
     from = frame.time.position(frame.ms(stretch.from))
     to = frame.time.position(frame.ms(stretch.to))
-    for column in from.floor().to_int_clamped(0, shares.size)..to.ceil()
-        .to_int_clamped(0, shares.size) {
+    left = from.floor().to_int_clamped(0, shares.size)
+    right = to.ceil().to_int_clamped(0, shares.size)
+    for column in left..right {
       shares[column][Int(stretch.bottleneck)] += min(to, F64(column + 1)) - max(from, F64(column))
     }
   }
 
-  of_columns(
-    shares.map(share => Bottleneck.all.max_by(one => share[Int(one)]).map(one => color_of(one)))
-  )
+  of_columns(shares.map(share => {
+    color_of(Bottleneck.all.max_by(one => share[Int(one)]) else panic("there are three"))
+  }))
 }
 
-// Joins neighboring columns of one color, and leaves a gap where there's none.
-pub fn of_columns(colors: [Color?]) -> List<Band> {
+// What the player sees: the loading screen, and then play with its stalls.
+pub fn of_play(frame: Frame, play_start: Ticks, stalls: [Stall]) -> List<Band> {
+  var colors =
+    List.filled_by(width, x => if x < frame.x(play_start) { Color.ink } else { Color.grid })
+  for stall in stalls {
+    (left, right) = frame.columns(stall.from, stall.to)
+    for x in left..right { colors[x] = :red }
+  }
+
+  of_columns(colors)
+}
+
+// Joins neighboring columns of one color.
+fn of_columns(colors: [Color]) -> List<Band> {
   var bands = List<Band>(), left = 0
   for run in colors.chunks_by(color => color) {
-    if run[0] is some(color) { bands.push(Band { left, right: left + run.size, color }) }
+    bands.push(Band { left, right: left + run.size, color: run[0] })
     left += run.size
   }
 

@@ -30,6 +30,12 @@ pub fn Frame.ms(self, time: Ticks) -> F64 { @drive.approximate_ms(time) }
 pub fn Frame.x(self, time: Ticks) -> Int { @time.pixel(@ms(time)) }
 pub fn Frame.y(self, bytes: Int) -> Int { height - @bytes.pixel(F64(bytes)) }
 
+// Returns the left and right edges of a span of time. However short it is, it gets a column.
+pub fn Frame.columns(self, from: Ticks, to: Ticks) -> (Int, Int) {
+  left = min(@x(from), width - 1)
+  (left, max(@x(to), left + 1))
+}
+
 // A running total's y at each x, from 0 through `width`.
 pub data Curve { ys: List<Int> }
 

@@ -1,6 +1,7 @@
 // The key to the chart's lines and colors. It fits above a single panel.
 import markup
 import ./plot
+import ./shortfalls
 import ./svg { Color, Font, Pen, Rect }
 
 pub fn draw() -> List<Html> {
@@ -12,7 +13,13 @@ pub fn draw() -> List<Html> {
     ]),
     row(1, "Needed", [
       (stroke(plot.demand_pen), "demand"),
+      (swatch(:red, shortfalls.opacity), "shortfall"),
       (stroke(plot.shifted_demand_pen), "demand with head start"),
+    ]),
+    row(2, "The player sees", [
+      (swatch(:grid), "play"),
+      (swatch(:red), "stall"),
+      (swatch(:ink), "loading screen"),
     ]),
   ]
 }
@@ -20,7 +27,7 @@ pub fn draw() -> List<Html> {
 fn row(index: Int, heading: Str, entries: [(Html, Str)]) -> Html {
   var parts: List<Html> = [svg.text(0, 10, heading, Font { color: :muted })]
   for column, (sample, label) in entries {
-    parts.push(svg.group("key", [sample, svg.text(24, 10, label)], x: 144 + column * 124))
+    parts.push(svg.group("key", [sample, svg.text(24, 10, label)], x: 144 + column * 104))
   }
 
   svg.group("keys", parts, y: index * 19)

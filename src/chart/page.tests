@@ -1,4 +1,4 @@
-import ../samples { listed }
+import ../samples { Level, PlayTime, listed }
 import ../ticks { Drive }
 
 fn chart(
@@ -58,6 +58,29 @@ test "each stretch has its bottleneck's color" {
 test "stretches that are thinner than a pixel show the commonest bottleneck" {
   rows = List.filled(2000, "a,1,9,0").join(" ")
   expect bars(chart(rows, buffer: 1), "bottleneck") == ["green 0..440"]
+}
+
+test "a shortfall is shaded from the need until the delivery" {
+  picture = chart(pair)
+  expect paths(picture, "shortfalls") == ["M330 210V35H396V210H330Z"]
+  expect bars(picture, "play") == ["grid 0..330", "red 330..396", "grid 396..440"]
+  expect bars(picture, "with-head-start") == ["ink 0..66", "grid 66..440"]
+}
+
+test "an empty asset that's a nanosecond late still shows, though the totals are ahead" {
+  picture = chart("early,35,0,39 tiny,0,0.000001,35")
+  expect paths(picture, "shortfalls") == ["M385 284V280H386V284H385Z"]
+  expect bars(picture, "play").has("red 385..386")
+}
+
+test "there's red just when the loading screen is too short" (level: Level, screen_ms: PlayTime) {
+  loading_screen = units.Milliseconds.units(screen_ms * 1_000_000)
+  setup = Setup { assets: level.assets(), buffer: level.buffer(), loading_screen }
+  outcome = setup.run_on(samples.slow_drive)
+  picture = draw(setup, [outcome])
+  is_too_short = screen_ms < outcome.head_start_ms
+  expect paths(picture, "shortfalls").is_empty() != is_too_short
+  expect bars(picture, "play").any(bar => bar.starts_with("red")) == is_too_short
 }
 
 test "drives stand side by side, on the same axes" {

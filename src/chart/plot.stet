@@ -4,6 +4,7 @@ import ../outcome { Outcome }
 import ../ticks { Ticks }
 import ./bands
 import ./frame { Curve, Frame, height }
+import ./shortfalls
 import ./svg { Pen }
 
 pub const demand_pen = Pen { color: :ink, width: 1.5 }
@@ -14,6 +15,7 @@ pub fn draw(frame: Frame, outcome: Outcome) -> Html {
   needed = demand_curve(frame, outcome, outcome.play_start)
   svg.group("plot", [
     frame.grid(),
+    shortfalls.draw(frame, outcome),
     delivery(frame, outcome),
     svg.group("shifted-demand", [svg.line(shifted.path(), shifted_demand_pen)]),
     svg.group("demand", [svg.line(needed.path(), demand_pen)]),

@@ -7,10 +7,14 @@ import ./svg { Font, Rect }
 
 const thickness = 12
 const pitch = 18
-pub const height = pitch
+pub const height = 3 * pitch
 
 pub fn draw(axes: Frame, outcome: Outcome) -> List<Html> {
-  [strip(0, "bottleneck", bands.of_bottlenecks(axes, outcome.stretches))]
+  [
+    strip(0, "bottleneck", bands.of_bottlenecks(axes, outcome.stretches)),
+    strip(1, "play", bands.of_play(axes, outcome.play_start, outcome.stalls)),
+    strip(2, "with head start", bands.of_play(axes, outcome.head_start(), [])),
+  ]
 }
 
 fn strip(row: Int, label: Str, colored: [Band]) -> Html {

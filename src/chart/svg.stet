@@ -10,6 +10,7 @@ pub table Color | hex: Str {
   blue          | "#2c6ecb"
   green         | "#0f9d84"
   amber         | "#eba117"
+  red           | "#dc2f3c"
 }
 
 pub data Rect { x: Int, y: Int, width: Int, height: Int }

@@ -1,0 +1,58 @@
+// Shades the bytes that are needed and haven't arrived. The shading hangs from the demand curve. It
+// reaches past the delivery curve where assets were read before others that are needed sooner.
+import markup
+import ../demand
+import ../outcome { Outcome }
+import ./frame { Frame, width }
+import ./svg
+
+pub const opacity = 0.6
+
+// The smallest asset can stall play, so its shortfall has to show.
+const least_thickness = 4
+
+data Gap { top: Int, bottom: Int }
+
+pub fn draw(frame: Frame, outcome: Outcome) -> Html {
+  var shapes = List<Html>(), left = 0
+  for run in gaps_by_column(frame, outcome).chunks_by(gap => gap is none) {
+    gaps = run.filter_map(gap => gap)
+    if not gaps.is_empty() { shapes.push(svg.area(outline(left, gaps), :red, opacity)) }
+    left += run.size
+  }
+
+  svg.group("shortfalls", shapes)
+}
+
+fn gaps_by_column(frame: Frame, outcome: Outcome) -> List<Gap?> {
+  var gaps: List<Gap?> = List.filled(width, none)
+  steps = demand.steps(outcome.deliveries, outcome.play_start)
+  for index, step in steps {
+    if step.missing_assets == 0 { continue }
+    top = frame.y(step.needed_bytes)
+    bottom = max(frame.y(step.needed_bytes - step.missing_bytes), top + least_thickness)
+    (left, right) = frame.columns(step.at, steps[index + 1].at)
+    for x in left..right {
+      earlier = gaps[x] else Gap { top, bottom }
+      gaps[x] = Gap { top: min(top, earlier.top), bottom: max(bottom, earlier.bottom) }
+    }
+  }
+
+  gaps
+}
+
+// Goes right along the tops, and back along the bottoms.
+fn outline(left: Int, gaps: [Gap]) -> Text {
+  var path = "M{left} {gaps[0].bottom}", x = left
+  for level in gaps.chunks_by(gap => gap.top) {
+    x += level.size
+    path.add("V{level[0].top}H{x}")
+  }
+
+  for level in gaps.reversed().chunks_by(gap => gap.bottom) {
+    x -= level.size
+    path.add("V{level[0].bottom}H{x}")
+  }
+
+  path
+}
