@@ -19,10 +19,12 @@ data Options {
   drives: Speeds,                 // a drive's speed, such as 100MB/s; repeat it to compare
   buffer: WrittenSize,            // the buffer's size, such as 64MB
   loading_screen: Milliseconds?,  // show the stalls that a loading screen this long leaves
+  names: NameCount = 16,          // how many late assets to name in each panel
   out: cli.File?,                 // save the SVG here, and print a summary in its place
 }
 
 type Speeds = List<WrittenSpeed> where it.size > 0
+type NameCount = Size where it >= 1
 
 Options is cli.Cli {
   list as "ASSETS",
@@ -30,6 +32,7 @@ Options is cli.Cli {
   buffer as "-b --buffer SIZE",
   loading_screen as "-l --loading-screen MS"
 
+  names as "-n --names N"
   out as "-o --out FILE"
 }
 
@@ -54,9 +57,7 @@ fn main() -> u8 {
   if not too_large.is_empty() { return name_too_large(too_large, setup.buffer) }
 
   outcomes = options.drives.map(speed => setup.run_on(Drive { speed: speed.bytes_per_second }))
-  write_results(options.out?.path(), setup, outcomes) catch e {
-    return complain(exit_output_lost, "{e}")
-  }
+  write_results(options, setup, outcomes) catch e { return complain(exit_output_lost, "{e}") }
 
   0
 }
@@ -72,8 +73,9 @@ fn is_same_file(list: Path?, out: Path?) -> Bool {
   list is some(input) and out is some(output) and (io.is_same_file(input, output) catch _ { false })
 }
 
-fn write_results(out: Path?, setup: Setup, outcomes: [Outcome]) {
-  io.save_or_print(out, add => add(page.draw(setup, outcomes)))
+fn write_results(options: Options, setup: Setup, outcomes: [Outcome]) {
+  out = options.out?.path()
+  io.save_or_print(out, add => add(page.draw(setup, outcomes, options.names)))
   if out is not none { io.with_stdout(add => add(report.summary(setup, outcomes))) }
 }
 

@@ -47,6 +47,7 @@ test "the chart is printed, or saved if there's a file for it" with scenarios {
     expect printed.stdout.starts_with("<svg ") and printed.stdout.contains(">Head start 201 ms<")
     expect run_command("level.csv -d 100MB/s -b 80MB -o c.svg").exit_code == 0
     expect read_file("c.svg") == printed.stdout
+    expect run_command("level.csv -d 100MB/s -b 80MB -n 1").stdout.contains("and 1 more late asset")
   })
 }
 
@@ -96,6 +97,7 @@ test "a wrong option is refused by name" with scenarios {
     ("-b 1GB", "--drive"),
     ("-b 1GB -d 0", "--drive"),
     ("-d 1GB/s", "--buffer"),
+    ("-d 1GB/s -b 1GB -n 0", "--names"),
     ("-d 1GB/s -b 1GB -l -1", "--loading-screen"),
   )
   with_tool(() => {

@@ -52,20 +52,19 @@ pub fn Outcome.stalled_ms(self) -> i128 {
   @drive.ms_rounded_up(@stalls.sum(stall => stall.to - stall.from))
 }
 
-// `stall_ms` is zero if play's wait for other assets covers this one's lateness.
-pub data LateAsset { asset: Size, late_ms: i128, stall_ms: i128 }
+// A late asset has no stall of its own if play's wait for other assets covers its lateness.
+pub data LateAsset { asset: Size, late_ms: i128, stall_ms: i128, stall_start: Ticks? }
 
 // Returns the late assets in the order that play needs them.
 pub fn Outcome.late_assets(self) -> List<LateAsset> {
-  var waits = List.filled(@deliveries.size, i128(0))
-  for stall in @stalls { waits[stall.asset] = stall.to - stall.from }
-
+  stall_starts = Map.of(@stalls, stall => (stall.asset, stall.from))
   var late = List<LateAsset>()
   for asset, delivery in @deliveries {
     late_ms = @drive.ms_rounded_up(delivery.lateness(@play_start))
-    if late_ms > 0 {
-      late.push(LateAsset { asset, late_ms, stall_ms: @drive.ms_rounded_up(waits[asset]) })
-    }
+    if late_ms <= 0 { continue }
+    stall_start: Ticks? = stall_starts.get(asset)
+    stall_ms = stall_start.map(from => @drive.ms_rounded_up(delivery.delivered - from)) else 0
+    late.push(LateAsset { asset, late_ms, stall_ms, stall_start })
   }
 
   late.sorted_by(entry => @deliveries[entry.asset].needed)

@@ -31,11 +31,12 @@ test "the read order is kept, even if it's a poor one" {
 }
 
 test "a stall puts off what comes after it" {
-  expect outcome_of("a,5,0,0 b,5,0,0 c,10,0,15 d,10,0,16").late_assets() == [
-    LateAsset { asset: 0, late_ms: 5, stall_ms: 0 },
-    LateAsset { asset: 1, late_ms: 10, stall_ms: 10 },
-    LateAsset { asset: 2, late_ms: 5, stall_ms: 0 },
-    LateAsset { asset: 3, late_ms: 14, stall_ms: 4 },
+  late = outcome_of("a,5,0,0 b,5,0,0 c,10,0,15 d,10,0,16").late_assets()
+  expect late.map(one => "{one.asset}: {one.late_ms} late, stalls {one.stall_ms}") == [
+    "0: 5 late, stalls 0",
+    "1: 10 late, stalls 10",
+    "2: 5 late, stalls 0",
+    "3: 14 late, stalls 4",
   ]
 }
 

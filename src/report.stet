@@ -9,9 +9,15 @@ pub fn describe(setup: Setup) -> Text {
   "{count}, {total} in all, through a buffer of {size_text(setup.buffer)}"
 }
 
-pub fn loading_screen(setup: Setup) -> Text {
+fn loading_screen(setup: Setup) -> Text {
   if setup.loading_screen == 0 { return "no loading screen" }
   "a loading screen of {ms_text(setup.loading_screen)}"
+}
+
+pub fn describe_stalls(setup: Setup, outcome: Outcome) -> Text {
+  if outcome.stalls.is_empty() { return "No stalls with {loading_screen(setup)}" }
+  count = outcome.stalls.size.with_noun("stall", "stalls")
+  "{count} with {loading_screen(setup)}, {ms_text(outcome.stalled_ms())} in all"
 }
 
 // A table that compares the drives, and then every late asset on each.

@@ -6,10 +6,11 @@ fn chart(
   speeds: [Int] = [1000],
   buffer: Int = Int.max_value(),
   screen_ms: Int = 0,
+  most_names: Size = 16,
 ) -> Text {
   loading_screen = units.Milliseconds.units(screen_ms * 1_000_000)
   setup = Setup { assets: listed(rows), buffer, loading_screen }
-  draw(setup, speeds.map(speed => setup.run_on(Drive { speed })))
+  draw(setup, speeds.map(speed => setup.run_on(Drive { speed })), most_names)
 }
 
 // Returns every piece of the text that lies between the two markers.
@@ -77,10 +78,37 @@ test "there's red just when the loading screen is too short" (level: Level, scre
   loading_screen = units.Milliseconds.units(screen_ms * 1_000_000)
   setup = Setup { assets: level.assets(), buffer: level.buffer(), loading_screen }
   outcome = setup.run_on(samples.slow_drive)
-  picture = draw(setup, [outcome])
+  picture = draw(setup, [outcome], 16)
   is_too_short = screen_ms < outcome.head_start_ms
   expect paths(picture, "shortfalls").is_empty() != is_too_short
   expect bars(picture, "play").any(bar => bar.starts_with("red")) == is_too_short
+}
+
+test "late assets are named, and others aren't" {
+  picture = chart(pair)
+  expect words(groups(picture, "late")) == ["b", "stalls 6 ms, 6 ms late"]
+  expect bars(picture, "late") == ["grid 0..440", "red 330..396", "red 330..396"]
+  expect words(groups(picture, "heading"))[2..]
+    == ["The head start is set by b", "1 stall with no loading screen, 6 ms in all"]
+}
+
+test "a short list keeps the asset that sets the head start, and the longest stall" {
+  picture = chart("a,1,0,0 b,50,0,1 c,9,0,2 d,2,0,3", most_names: 2)
+  expect between(groups(picture, "late"), "<title>", "<") == ["b", "d"]
+  expect words(picture).has("and 2 more late assets")
+}
+
+test "a name can't add markup" {
+  picture = chart("</text><script>&,1,0,0")
+  expect not picture.contains("<script")
+  expect words(picture).has("&lt;/text&gt;&lt;script&gt;&amp;")
+}
+
+test "a long name keeps its end, and is whole in its tooltip" {
+  name = "{"世界/".repeat(60)}boss.pak"
+  row = groups(chart("{name},1,0,0"), "late")
+  expect words(row)[0].starts_with("…") and words(row)[0].ends_with("/boss.pak")
+  expect row.contains("<title>{name}</title>")
 }
 
 test "drives stand side by side, on the same axes" {

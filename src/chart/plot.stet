@@ -10,16 +10,16 @@ import ./svg { Pen }
 pub const demand_pen = Pen { color: :ink, width: 1.5 }
 pub const shifted_demand_pen = Pen { color: :muted, width: 1.2, is_dashed: true }
 
-pub fn draw(frame: Frame, outcome: Outcome) -> Html {
+pub fn draw(frame: Frame, outcome: Outcome) -> List<Html> {
   shifted = demand_curve(frame, outcome, outcome.head_start())
   needed = demand_curve(frame, outcome, outcome.play_start)
-  svg.group("plot", [
+  [
     frame.grid(),
     shortfalls.draw(frame, outcome),
     delivery(frame, outcome),
     svg.group("shifted-demand", [svg.line(shifted.path(), shifted_demand_pen)]),
     svg.group("demand", [svg.line(needed.path(), demand_pen)]),
-  ])
+  ]
 }
 
 pub fn demand_curve(frame: Frame, outcome: Outcome, play_start: Ticks) -> Curve {

@@ -6,7 +6,7 @@ import ../outcome { Outcome }
 import ./frame { Frame, width }
 import ./svg
 
-pub const opacity = 0.6
+pub const opacity = 0.45
 
 // The smallest asset can stall play, so its shortfall has to show.
 const least_thickness = 4

@@ -1,5 +1,6 @@
 // The few shapes and colors that the chart is made of. Positions are whole pixels.
 import markup
+import unicode
 
 pub table Color | hex: Str {
   paper         | "#ffffff"
@@ -65,4 +66,35 @@ pub fn text(x: Int, y: Int, words: Str, font: Font = Font {}) -> Html {
       fill='{font.color.hex}' text-anchor='{font.anchor.name}'>{words}</text>
 
     """
+}
+
+// A browser shows this while the pointer is over the group that holds it.
+pub fn tooltip(words: Str) -> Html { "<title>{words}</title>\n" }
+
+// This is an estimate on the generous side, since the viewer chooses the typeface.
+pub fn Font.width_of(self, words: Str) -> Int {
+  var percent = 0
+  for char in words.chars {
+    percent += percent_of_font_size(char) + if @is_bold { 5 } else { 0 }
+  }
+
+  (percent * @size).ceil_div(100)
+}
+
+fn percent_of_font_size(char: Char) -> Int {
+  match char {
+    'm' | 'w' | 'M' | 'W' | '@' | '%' | '…' => 95
+    'f' | 'i' | 'j' | 'l' | 'r' | 't' | ' ' | '.' | ',' | '/' => 32
+    'A'..='Z' => 74
+    else => 57 * unicode.char_width(char)
+  }
+}
+
+// Drops the start of a name that's too wide, since paths differ most at their ends.
+pub fn Font.shorten(self, name: Str, width: Int) -> Text {
+  too_wide = (unicode.display_width(name) + 1).partition_point(columns => {
+    @width_of(unicode.truncate_start(name, columns)) <= width
+  })
+
+  unicode.truncate_start(name, max(too_wide - 1, 1))
 }

@@ -1,0 +1,68 @@
+// The late assets, by name. Each has a bar on the plot's time axis, from its need to its delivery.
+import markup
+import ../outcome { LateAsset, Outcome, Setup }
+import ../units { ms_text }
+import ./frame { Frame, width }
+import ./shortfalls
+import ./svg { Font, Rect }
+
+const row_height = 24
+
+// `worst` has the most harmful first.
+pub data Selection { worst: List<LateAsset>, left_out: Int }
+
+// Prefers the asset that sets the head start, then the longest stalls, and then the latest assets.
+pub fn select(outcome: Outcome, most: Size) -> Selection {
+  var worst = outcome.late_assets()
+  worst.sort_by(late => (outcome.deciding_asset != late.asset, -late.stall_ms, -late.late_ms))
+  late_count = worst.size
+  worst.truncate(most)
+  Selection { left_out: late_count - worst.size, worst }
+}
+
+pub fn Selection.height(self) -> Int {
+  (@worst.size + if @left_out > 0 { 1 } else { 0 }) * row_height
+}
+
+pub fn draw(frame: Frame, setup: Setup, outcome: Outcome, selection: Selection) -> List<Html> {
+  var parts = List<Html>()
+  in_play_order = selection.worst.sorted_by(late => (setup.assets[late.asset].needed, late.asset))
+  for index, late in in_play_order {
+    contents = row(frame, outcome, late, setup.assets[late.asset].name)
+    parts.push(svg.group("late", contents, y: index * row_height))
+  }
+
+  if selection.left_out > 0 {
+    rest = "and {selection.left_out.with_noun("more late asset", "more late assets")}"
+    parts.push(svg.text(0, selection.worst.size * row_height + 12, rest, Font { color: :muted }))
+  }
+
+  parts
+}
+
+fn row(frame: Frame, outcome: Outcome, late: LateAsset, name: Str) -> List<Html> {
+  delivery = outcome.deliveries[late.asset]
+  due = outcome.play_start + delivery.needed
+  stall_note = if late.stall_ms > 0 { "stalls {ms_text(late.stall_ms)}, " } else { "" }
+  figures = "{stall_note}{ms_text(late.late_ms)} late"
+  figures_font = Font { size: 11, color: :muted, anchor: :end }
+  name_font = Font { is_bold: outcome.deciding_asset == late.asset }
+  var parts: List<Html> = [
+    svg.tooltip(name),
+    svg.text(0, 12, name_font.shorten(name, width - figures_font.width_of(figures) - 8), name_font),
+    svg.text(width, 12, figures, figures_font),
+    svg.rect(bar((0, width)), :grid),
+    svg.rect(bar(frame.columns(due, delivery.delivered)), :red, shortfalls.opacity),
+  ]
+
+  if late.stall_start is some(from) {
+    parts.push(svg.rect(bar(frame.columns(from, delivery.delivered)), :red))
+  }
+
+  parts
+}
+
+fn bar(edges: (Int, Int)) -> Rect {
+  (left, right) = edges
+  Rect { x: left, y: 16, width: right - left, height: 4 }
+}
