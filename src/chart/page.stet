@@ -3,6 +3,7 @@ import markup
 import ../outcome { Outcome, Setup }
 import ../report
 import ../units { ms_text, speed_text }
+import ./callouts
 import ./frame { Frame }
 import ./late_list { Selection }
 import ./legend
@@ -38,6 +39,7 @@ pub fn draw(setup: Setup, outcomes: [Outcome], most_names: Size) -> Text {
     panel: List<Html> = [
       svg.group("heading", heading(setup, outcome)),
       svg.group("plot", plot.draw(axes, outcome), y: plot_top),
+      svg.group("callouts", callouts.draw(axes, setup, outcome, named.worst), y: plot_top),
       svg.group("strips", strips.draw(axes, outcome), y: strips_top),
       svg.group("late-list", late_list.draw(axes, setup, outcome, named), y: list_top),
     ]

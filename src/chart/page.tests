@@ -87,6 +87,8 @@ test "there's red just when the loading screen is too short" (level: Level, scre
 test "late assets are named, and others aren't" {
   picture = chart(pair)
   expect words(groups(picture, "late")) == ["b", "stalls 6 ms, 6 ms late"]
+  expect words(groups(picture, "callouts")) == ["b"]
+  expect paths(picture, "callouts") == ["M330 30v5"]
   expect bars(picture, "late") == ["grid 0..440", "red 330..396", "red 330..396"]
   expect words(groups(picture, "heading"))[2..]
     == ["The head start is set by b", "1 stall with no loading screen, 6 ms in all"]

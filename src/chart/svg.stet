@@ -12,6 +12,7 @@ pub table Color | hex: Str {
   green         | "#0f9d84"
   amber         | "#eba117"
   red           | "#dc2f3c"
+  dark_red      | "#9c1c27"
 }
 
 pub data Rect { x: Int, y: Int, width: Int, height: Int }
@@ -25,6 +26,13 @@ pub data Font {
 }
 
 pub data Pen { color: Color, width: F64 = 1.0, is_dashed: Bool = false }
+
+pub fn Rect.overlaps(self, other: Rect) -> Bool {
+  @x < other.x + other.width
+    and other.x < @x + @width
+    and @y < other.y + other.height
+    and other.y < @y + @height
+}
 
 pub fn document(width: Int, height: Int, title: Str, parts: List<Html>) -> Text {
   root: Html = """
