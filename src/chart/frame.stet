@@ -81,5 +81,7 @@ pub fn Frame.grid(self) -> Html {
     parts.push(svg.text(mark.pixel, height + 17, mark.label, Font { ..font, anchor: :middle }))
   }
 
-  svg.group("grid", parts)
+  caption =
+    svg.text(width / 2, height + 33, "Time since loading began", Font { ..font, anchor: :middle })
+  Html.join([svg.group("grid", parts), caption])
 }

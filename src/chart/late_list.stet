@@ -43,7 +43,7 @@ pub fn draw(frame: Frame, setup: Setup, outcome: Outcome, selection: Selection) 
 fn row(frame: Frame, outcome: Outcome, late: LateAsset, name: Str) -> List<Html> {
   delivery = outcome.deliveries[late.asset]
   due = outcome.play_start + delivery.needed
-  stall_note = if late.stall_ms > 0 { "stalls {ms_text(late.stall_ms)}, " } else { "" }
+  stall_note = if late.stall_ms > 0 { "stalls {ms_text(late.stall_ms)} · " } else { "" }
   figures = "{stall_note}{ms_text(late.late_ms)} late"
   figures_font = Font { size: 11, color: :muted, anchor: :end }
   name_font = Font { is_bold: outcome.deciding_asset == late.asset }

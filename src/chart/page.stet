@@ -19,7 +19,7 @@ const header_height = 156
 const gutter = 76
 const panel_pitch = gutter + frame.width + 24
 const plot_top = 72
-const strips_top = plot_top + frame.height + 28
+const strips_top = plot_top + frame.height + 44
 const list_top = strips_top + strips.height + 8
 
 // Each panel names at most `most_names` late assets.

@@ -64,6 +64,7 @@ test "stretches that are thinner than a pixel show the commonest bottleneck" {
 test "a shortfall is shaded from the need until the delivery" {
   picture = chart(pair)
   expect paths(picture, "shortfalls") == ["M330 210V35H396V210H330Z"]
+  expect paths(picture, "washes") == ["M330 35V0H396V35H330Z"]
   expect bars(picture, "play") == ["grid 0..330", "red 330..396", "grid 396..440"]
   expect bars(picture, "with-head-start") == ["ink 0..66", "grid 66..440"]
 }
@@ -86,7 +87,7 @@ test "there's red just when the loading screen is too short" (level: Level, scre
 
 test "late assets are named, and others aren't" {
   picture = chart(pair)
-  expect words(groups(picture, "late")) == ["b", "stalls 6 ms, 6 ms late"]
+  expect words(groups(picture, "late")) == ["b", "stalls 6 ms · 6 ms late"]
   expect words(groups(picture, "callouts")) == ["b"]
   expect paths(picture, "callouts") == ["M330 30v5"]
   expect bars(picture, "late") == ["grid 0..440", "red 330..396", "red 330..396"]

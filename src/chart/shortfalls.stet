@@ -8,20 +8,27 @@ import ./svg
 
 pub const opacity = 0.45
 
-// The smallest asset can stall play, so its shortfall has to show.
+// The smallest asset can stall play, so its shortfall has to show. Even then the curves can cover
+// it, so the space above it gets a pale wash.
 const least_thickness = 4
+const wash_opacity = 0.08
 
 data Gap { top: Int, bottom: Int }
 
 pub fn draw(frame: Frame, outcome: Outcome) -> Html {
-  var shapes = List<Html>(), left = 0
+  var shapes = List<Html>(), washes = List<Html>(), left = 0
   for run in gaps_by_column(frame, outcome).chunks_by(gap => gap is none) {
     gaps = run.filter_map(gap => gap)
-    if not gaps.is_empty() { shapes.push(svg.area(outline(left, gaps), :red, opacity)) }
+    if not gaps.is_empty() {
+      shapes.push(svg.area(outline(left, gaps), :red, opacity))
+      above = gaps.map(gap => Gap { top: 0, bottom: gap.top })
+      washes.push(svg.area(outline(left, above), :red, wash_opacity))
+    }
+
     left += run.size
   }
 
-  svg.group("shortfalls", shapes)
+  Html.join([svg.group("washes", washes), svg.group("shortfalls", shapes)])
 }
 
 fn gaps_by_column(frame: Frame, outcome: Outcome) -> List<Gap?> {
