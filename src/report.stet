@@ -1,11 +1,11 @@
 // The results in words.
 import unicode
 import ./outcome { Outcome, Setup }
-import ./units { ms_text, size_text, speed_text }
+import ./units { ms_text, rough_size_text, size_text, speed_text }
 
 pub fn describe(setup: Setup) -> Text {
   count = setup.assets.size.with_noun("asset", "assets")
-  total = size_text(setup.assets.sum(asset => asset.size))
+  total = rough_size_text(setup.assets.sum(asset => asset.size))
   "{count}, {total} in all, through a buffer of {size_text(setup.buffer)}"
 }
 

@@ -45,8 +45,29 @@ table Unit | symbol: Str | digits: Int {
   kilobyte | "kB"        | 3
 }
 
-// This doesn't round, so an asset that's one byte too large doesn't look as if it fits.
+table BinaryUnit | symbol: Str | bytes: Int {
+  gibibyte       | "GiB"       | 1 << 30
+  mebibyte       | "MiB"       | 1 << 20
+  kibibyte       | "KiB"       | 1 << 10
+}
+
+// This doesn't round, so an asset that's one byte too large doesn't look as if it fits. It uses a
+// binary unit where that's shorter.
 pub fn size_text(bytes: ByteCount) -> Text {
+  decimal = decimal_size_text(bytes)
+  unit = BinaryUnit.all.first_where(one => bytes % one.bytes == 0) else return decimal
+  binary = "{bytes / unit.bytes} {unit.symbol}"
+  if binary.size < decimal.size { binary } else { decimal }
+}
+
+// Keeps the first four digits.
+pub fn rough_size_text(bytes: ByteCount) -> Text {
+  var place = 1
+  while bytes / place >= 10_000 { place *= 10 }
+  decimal_size_text(bytes - bytes % place)
+}
+
+fn decimal_size_text(bytes: ByteCount) -> Text {
   for unit in Unit.all {
     scale = 10.pow(unit.digits)
     if bytes < scale { continue }

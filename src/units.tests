@@ -2,6 +2,9 @@ expect size_text(0) == "0 B"
 expect size_text(999) == "999 B"
 expect size_text(100_000) == "100 kB"
 expect size_text(64_000_001) == "64.000001 MB"
+expect size_text(16_777_216) == "16 MiB"
+expect size_text(64_000_000) == "64 MB"
+expect rough_size_text(1_608_455_857) == "1.608 GB"
 expect speed_text(2_400_000_000) == "2.4 GB/s"
 expect ms_text(12_000) == "12,000 ms"
 expect ms_text(Milliseconds.units(1_500_000)) == "1.5 ms"
