@@ -11,8 +11,19 @@ pub data Delivery {
 // This is above zero if the asset is late, when play starts at `play_start` and never pauses.
 pub fn Delivery.lateness(self, play_start: Ticks) -> Ticks { @delivered - @needed - play_start }
 
+pub spec fn is_enough(deliveries: [Delivery], drive: Drive, head_start_ms: Int) -> Bool {
+  every one in deliveries {
+    one.delivered <= head_start_ms * drive.speed * 1_000_000 + one.needed
+  }
+}
+
 // Returns the length of the shortest loading screen that has every asset on time.
 pub fn shortest_head_start_ms(deliveries: [Delivery], drive: Drive) -> i128 {
+  claim result >= 0 and is_enough(deliveries, drive, result)
+  claim every shorter: Int {
+    if 0 <= shorter < result { not is_enough(deliveries, drive, shorter) }
+  }
+
   var worst: Ticks = 0
   for delivery in deliveries { worst = max(worst, delivery.lateness(0)) }
   drive.ms_rounded_up(worst)
