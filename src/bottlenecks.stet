@@ -5,11 +5,19 @@ import ./ticks { Ticks }
 pub type Bottleneck = drive | unpacking | buffer
 pub data Stretch { from: Ticks, to: Ticks, bottleneck: Bottleneck }
 
+spec fn is_unbroken(found: [Stretch]) -> Bool {
+  every at, stretch in found {
+    stretch.from < stretch.to and stretch.from == if at == 0 { 0 } else { found[at - 1].to }
+  }
+}
+
 // The stretches run from the start of loading to the last delivery, with no gaps or overlaps.
 //
 // The buffer is blamed for just the time that an unlimited one would save. The rest of the time
 // until an asset begins unpacking goes to the stage that would still have been the last one ready.
 pub fn stretches(passages: [Passage]) -> List<Stretch> {
+  claim is_unbroken(result)
+
   // `unpaid_wait` is how long the drive has waited for room without yet delaying a delivery.
   var found = List<Stretch>(), previous = pipeline.idle, unpaid_wait: Ticks = 0
   for passage in passages {

@@ -25,6 +25,16 @@ pub data Outcome {
 
 // Every asset has to fit in the buffer.
 pub fn Setup.run_on(self, drive: Drive) -> Outcome {
+  claim result.deliveries.size == @assets.size
+  claim every at, asset in @assets {
+    result.deliveries[at].needed == asset.needed.units * drive.speed
+      and result.deliveries[at].delivered == pipeline.run(@assets, drive, @buffer)[at].delivered
+  }
+
+  claim playback.is_enough(result.deliveries, drive, result.head_start_ms)
+  claim result.head_start_ms == 0
+    or not playback.is_enough(result.deliveries, drive, result.head_start_ms - 1)
+
   passages = pipeline.run(@assets, drive, @buffer)
   deliveries = List.filled_by(@assets.size, at => Delivery {
     size: @assets[at].size,

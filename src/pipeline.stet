@@ -10,19 +10,86 @@ pub data Passage { read_start: Ticks, read_end: Ticks, unpack_start: Ticks, deli
 // This stands for the passage before the first: both stages are free from the start.
 pub const idle = Passage { read_start: 0, read_end: 0, unpack_start: 0, delivered: 0 }
 
+// The asset is read whole, after the one before it. It's unpacked as soon as it's read and the
+// unpacker is free, and only then delivered.
+spec fn follows_stages(assets: [Asset], drive: Drive, passages: [Passage], at: Int) -> Bool {
+  passage = passages.get(at) else return false
+  asset = assets.get(at) else return false
+  previous = passages.get(at - 1) else idle
+  passage.read_start >= previous.read_end
+    and passage.read_end == passage.read_start + asset.size * 1_000_000_000
+    and passage.unpack_start == max(passage.read_end, previous.delivered)
+    and passage.delivered == passage.unpack_start + asset.unpack.units * drive.speed
+}
+
+// When the asset's read starts, it fits together with every earlier asset that's still undelivered.
+spec fn has_room(assets: [Asset], buffer: Int, passages: [Passage], at: Int) -> Bool {
+  0 <= at < passages.size <= assets.size and every earlier in 0..at {
+    passages[earlier].delivered <= passages[at].read_start
+      or bytes_before(assets, at + 1) - bytes_before(assets, earlier) <= buffer
+  }
+}
+
+// The drive only waits for the delivery of an asset that has to leave before this one fits.
+spec fn is_read_promptly(assets: [Asset], buffer: Int, passages: [Passage], at: Int) -> Bool {
+  passage = passages.get(at) else return false
+  previous = passages.get(at - 1) else idle
+  passage.read_start == previous.read_end or any earlier in 0..at {
+    passages[earlier].delivered == passage.read_start
+      and bytes_before(assets, at + 1) - bytes_before(assets, earlier) > buffer
+  }
+}
+
+spec fn bytes_before(assets: [Asset], end: Int) -> Int {
+  if 0 <= end <= assets.size { assets[..end].sum(asset => asset.size) } else { 0 }
+}
+
+proof fn bytes_before_rises(assets: [Asset], low: Int, high: Int) {
+  require 0 <= low <= high <= assets.size
+  claim bytes_before(assets, low) <= bytes_before(assets, high)
+
+  if low < high { bytes_before_rises(assets, low, high - 1) }
+}
+
 // Returns a passage for each asset.
 pub fn run(assets: [Asset], drive: Drive, buffer: ByteCount) -> List<Passage> {
   require assets.all(asset => asset.size <= buffer)
+  claim result.size == assets.size
+  claim every at in 0..assets.size { follows_stages(assets, drive, result, at) }
+  claim every at in 0..assets.size { has_room(assets, buffer, result, at) }
+  claim every at in 0..assets.size { is_read_promptly(assets, buffer, result, at) }
 
   // The assets from `oldest` on may still be in the buffer, and take up `held` bytes.
   var passages = List<Passage>(), oldest = 0, held = 0
-  for asset in assets {
+  for next, asset in assets {
+    invariant passages.size == next and 0 <= oldest <= next
+    invariant held == bytes_before(assets, next) - bytes_before(assets, oldest)
+    invariant every gone in 0..oldest { passages[gone].delivered <= passages[next - 1].read_end }
+    invariant every at in 0..next { follows_stages(assets, drive, passages, at) }
+    invariant every at in 0..next { has_room(assets, buffer, passages, at) }
+    invariant every at in 0..next { is_read_promptly(assets, buffer, passages, at) }
+
     previous = passages.last() else idle
+    prove bytes_before(assets, next + 1) == bytes_before(assets, next) + asset.size
     var read_start = previous.read_end
     while asset.size > buffer - held {
+      invariant 0 <= oldest <= next and read_start >= previous.read_end
+      invariant held == bytes_before(assets, next) - bytes_before(assets, oldest)
+      invariant every gone in 0..oldest { passages[gone].delivered <= read_start }
+      invariant read_start == previous.read_end or any gone in 0..oldest {
+        passages[gone].delivered == read_start
+          and bytes_before(assets, next + 1) - bytes_before(assets, gone) > buffer
+      }
+
       read_start = max(read_start, passages[oldest].delivered)
       held -= assets[oldest].size
       oldest += 1
+    }
+
+    prove every kept in oldest..next {
+      bytes_before(assets, oldest) <= bytes_before(assets, kept)
+    } by {
+      bytes_before_rises(assets, oldest, kept)
     }
 
     held += asset.size
