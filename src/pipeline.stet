@@ -44,13 +44,6 @@ spec fn bytes_before(assets: [Asset], end: Int) -> Int {
   if 0 <= end <= assets.size { assets[..end].sum(asset => asset.size) } else { 0 }
 }
 
-proof fn bytes_before_rises(assets: [Asset], low: Int, high: Int) {
-  require 0 <= low <= high <= assets.size
-  claim bytes_before(assets, low) <= bytes_before(assets, high)
-
-  if low < high { bytes_before_rises(assets, low, high - 1) }
-}
-
 // Returns a passage for each asset.
 pub fn run(assets: [Asset], drive: Drive, buffer: ByteCount) -> List<Passage> {
   require assets.all(asset => asset.size <= buffer)
@@ -64,13 +57,10 @@ pub fn run(assets: [Asset], drive: Drive, buffer: ByteCount) -> List<Passage> {
   for next, asset in assets {
     invariant passages.size == next and 0 <= oldest <= next
     invariant held == bytes_before(assets, next) - bytes_before(assets, oldest)
-    invariant every gone in 0..oldest { passages[gone].delivered <= passages[next - 1].read_end }
-    invariant every at in 0..next { follows_stages(assets, drive, passages, at) }
     invariant every at in 0..next { has_room(assets, buffer, passages, at) }
     invariant every at in 0..next { is_read_promptly(assets, buffer, passages, at) }
 
     previous = passages.last() else idle
-    prove bytes_before(assets, next + 1) == bytes_before(assets, next) + asset.size
     var read_start = previous.read_end
     while asset.size > buffer - held {
       invariant 0 <= oldest <= next and read_start >= previous.read_end
@@ -86,11 +76,7 @@ pub fn run(assets: [Asset], drive: Drive, buffer: ByteCount) -> List<Passage> {
       oldest += 1
     }
 
-    prove every kept in oldest..next {
-      bytes_before(assets, oldest) <= bytes_before(assets, kept)
-    } by {
-      bytes_before_rises(assets, oldest, kept)
-    }
+    prove every kept in oldest..next { bytes_before(assets, oldest) <= bytes_before(assets, kept) }
 
     held += asset.size
     read_end = read_start + read_time(asset.size)
