@@ -30,9 +30,8 @@ Options is cli.Cli {
   list as "ASSETS",
   drives as "-d --drive SPEED",
   buffer as "-b --buffer SIZE",
-  loading_screen as "-l --loading-screen MS"
-
-  names as "-n --names N"
+  loading_screen as "-l --loading-screen MS",
+  names as "-n --names N",
   out as "-o --out FILE"
 }
 

@@ -6,6 +6,7 @@ import ./plot
 import ./svg { Font, Pen, Rect }
 
 const font = Font { size: 11, color: :dark_red, anchor: :end }
+const pen = Pen { color: :dark_red, width: 0.7 }
 const line_height = 13
 const widest = 150
 const most_lifts = 3
@@ -28,14 +29,14 @@ pub fn draw(frame: Frame, setup: Setup, outcome: Outcome, worst: [LateAsset]) ->
     lowest = Rect { x: right - width, y: clear_y - line_height, width, height: line_height }
     Callout { label, leader } = find_room(lowest, x, needed.ys[x], taken) else continue
     taken += [label, leader]
-    parts.push(svg.line("M{x} {leader.y}v{leader.height}", Pen { color: :dark_red, width: 0.7 }))
-    parts.push(
-      if label.x == 0 {
-        svg.text(0, label.y + 10, name, Font { ..font, anchor: :start })
-      } else {
-        svg.text(right, label.y + 10, name, font)
-      }
-    )
+    if label.x == 0 {
+      // The text may end short of its leader here, so an underline joins them.
+      parts.push(svg.line("M0 {leader.y}H{x}v{leader.height}", pen))
+      parts.push(svg.text(0, label.y + 10, name, Font { ..font, anchor: :start }))
+    } else {
+      parts.push(svg.line("M{x} {leader.y}v{leader.height}", pen))
+      parts.push(svg.text(right, label.y + 10, name, font))
+    }
   }
 
   parts
