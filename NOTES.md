@@ -22,3 +22,19 @@
 7. No asset's name can break the chart or the terminal.
 
 ## Other rules
+- An asset that arrives just as it's needed is on time, and one that just fills the buffer fits.
+- The drive has a steady speed and no seek time. Loading starts when the loading screen does.
+- Times are exact until they're reported, and each is then rounded up to a millisecond. So the stalls
+  that are listed can add up to a little more than their total.
+- If an asset is too large, no chart is made.
+- Times may have six decimal places. A list is refused if it's empty, or if its total bytes or total
+  nanoseconds of unpacking don't fit in 64 bits.
+- Units ignore case, so `Mb` means megabytes too. A fraction of a byte, as in `1.1KiB`, is dropped.
+- Sizes and times may be zero, and names may repeat. A control character in a name is shown as �.
+- Assets that are needed at the same moment make one stall, named for the last to arrive.
+- A panel that can't name every late asset prefers the one that sets the head start, then the longest
+  stalls, and then the latest assets. It says how many it left out.
+- The smallest shortfall or stall is still drawn large enough to see. A column of pixels with several
+  bottlenecks takes the color of the one that has most of it.
+- The time axis ends at about twice the longest load or loading screen, if play goes on past that.
+- `--out` may not name the list itself.
