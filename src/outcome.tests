@@ -47,6 +47,13 @@ test "the largest numbers don't overflow" {
   expect outcome_of(rows, speed: Int.max_value()).head_start_ms == 9_223_372_037_831
 }
 
+test "the longest stall can come before the furthest need" {
+  longest = "9223372036854.775807"
+  outcome = outcome_of("a,0,0,{longest} b,9e18,{longest},0", speed: Int.max_value())
+  expect outcome.stalls.map(stall => stall.asset) == [1]
+  expect outcome.stalled_ms() == 9_223_372_037_831
+}
+
 type OddSpeed = Int where 1 <= it <= 5000
 
 test "the head start is enough, and a millisecond less isn't" (level: Level, speed: OddSpeed) {

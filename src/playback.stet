@@ -47,10 +47,11 @@ pub fn stalls(deliveries: [Delivery], play_start: Ticks) -> List<Stall> {
   var found = List<Stall>(), delay = play_start
   for asset in by_need {
     delivery = deliveries[asset]
-    wait = delivery.lateness(delay)
-    if wait > 0 {
-      found.push(Stall { asset, from: delivery.delivered - wait, to: delivery.delivered })
-      delay += wait
+
+    // `lateness(delay)` could overflow, for a far need after a long stall.
+    if delivery.lateness(0) > delay {
+      found.push(Stall { asset, from: delivery.needed + delay, to: delivery.delivered })
+      delay = delivery.lateness(0)
     }
   }
 
