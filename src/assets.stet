@@ -63,5 +63,13 @@ pub fn too_large(assets: [Asset], buffer: ByteCount) -> List<Asset> {
   claim every asset in assets { result.has(asset) == (asset.size > buffer) }
   claim every asset in result { assets.has(asset) }
 
+  // They stay in read order, and one that's listed twice is picked twice.
+  claim result.size == assets.count(asset => asset.size > buffer)
+  claim every at, asset in assets {
+    if asset.size > buffer {
+      result.get(assets[..at].count(one => one.size > buffer)) == asset
+    }
+  }
+
   assets.filter(asset => asset.size > buffer)
 }

@@ -81,6 +81,21 @@ test "every asset that's too large for the buffer is named" with scenarios {
   })
 }
 
+test "too-large assets are named in order, with repeats, and no chart is made" with scenarios {
+  list = "name,size,unpack_ms,needed_ms\nz,11,0,0\nfits,10,0,0\na,12,0,0\nz,11,0,0"
+  stderr = """
+    loadchart: z is too large: it's 11 B, and the buffer holds 10 B
+    loadchart: a is too large: it's 12 B, and the buffer holds 10 B
+    loadchart: z is too large: it's 11 B, and the buffer holds 10 B
+
+    """
+  with_tool(() => {
+    expect run_command("- -d 1 -b 10 -o c.svg", input: list)
+      == CommandResult { exit_code: 1, stderr }
+    expect read_file("c.svg") is none
+  })
+}
+
 test "a list that can't be read is refused" with scenarios {
   with_tool(() => {
     command = "x -d 1GB/s -b 1GB"

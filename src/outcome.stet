@@ -23,8 +23,8 @@ pub data Outcome {
   stalls: List<Stall>,
 }
 
-// Every asset has to fit in the buffer.
 pub fn Setup.run_on(self, drive: Drive) -> Outcome {
+  proved require every asset in @assets { asset.size <= @buffer }
   claim result.deliveries.size == @assets.size
   claim every at, asset in @assets {
     result.deliveries[at].needed == asset.needed.units * drive.speed
