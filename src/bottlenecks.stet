@@ -11,16 +11,23 @@ spec fn is_unbroken(found: [Stretch]) -> Bool {
   }
 }
 
+spec fn end_of(found: [Stretch]) -> Int { found.last()?.to else 0 }
+
 // The stretches run from the start of loading to the last delivery, with no gaps or overlaps.
 //
 // The buffer is blamed for just the time that an unlimited one would save. The rest of the time
 // until an asset begins unpacking goes to the stage that would still have been the last one ready.
 pub fn stretches(passages: [Passage]) -> List<Stretch> {
+  proved require pipeline.is_orderly(passages)
   claim is_unbroken(result)
+  claim end_of(result) == (passages.last()?.delivered else 0)
 
   // `unpaid_wait` is how long the drive has waited for room without yet delaying a delivery.
   var found = List<Stretch>(), previous = pipeline.idle, unpaid_wait: Ticks = 0
-  for passage in passages {
+  for at, passage in passages {
+    invariant previous == (passages.get(at - 1) else pipeline.idle) and unpaid_wait >= 0
+    invariant end_of(found) == previous.unpack_start
+
     unpaid_wait += passage.read_start - previous.read_end
     unpacker_wait = passage.unpack_start - previous.delivered
     buffer_cost = min(unpacker_wait, unpaid_wait)

@@ -10,6 +10,16 @@ pub data Passage { read_start: Ticks, read_end: Ticks, unpack_start: Ticks, deli
 // This stands for the passage before the first: both stages are free from the start.
 pub const idle = Passage { read_start: 0, read_end: 0, unpack_start: 0, delivered: 0 }
 
+// What's true of any run's passages, whatever its assets, its drive and its buffer.
+pub spec fn is_orderly(passages: [Passage]) -> Bool {
+  every at, passage in passages {
+    previous = passages.get(at - 1) else idle
+    0 <= previous.read_end <= passage.read_start <= passage.read_end
+      and passage.unpack_start == max(passage.read_end, previous.delivered)
+      and passage.unpack_start <= passage.delivered
+  }
+}
+
 // The asset is read whole, after the one before it. It's unpacked as soon as it's read and the
 // unpacker is free, and only then delivered.
 spec fn follows_stages(assets: [Asset], drive: Drive, passages: [Passage], at: Int) -> Bool {
@@ -47,7 +57,7 @@ spec fn bytes_before(assets: [Asset], end: Int) -> Int {
 // Returns a passage for each asset.
 pub fn run(assets: [Asset], drive: Drive, buffer: ByteCount) -> List<Passage> {
   require assets.all(asset => asset.size <= buffer)
-  claim result.size == assets.size
+  claim result.size == assets.size and is_orderly(result)
   claim every at in 0..assets.size { follows_stages(assets, drive, result, at) }
   claim every at in 0..assets.size { has_room(assets, buffer, result, at) }
   claim every at in 0..assets.size { is_read_promptly(assets, buffer, result, at) }
