@@ -97,3 +97,42 @@ pub fn run(assets: [Asset], drive: Drive, buffer: ByteCount) -> List<Passage> {
 
   passages
 }
+
+pub spec data RoomyPassage { read_end: Int, unpack_start: Int, delivered: Int }
+
+// How the asset at `at` would have fared if the drive had never waited for room.
+pub spec fn with_unlimited_buffer(passages: [Passage], at: Int) -> RoomyPassage {
+  decreases at + 1
+
+  if not 0 <= at < passages.size {
+    return RoomyPassage { read_end: 0, unpack_start: 0, delivered: 0 }
+  }
+
+  passage = passages[at]
+  previous = with_unlimited_buffer(passages, at - 1)
+  read_end = previous.read_end + passage.read_end - passage.read_start
+  unpack_start = max(read_end, previous.delivered)
+  delivered = unpack_start + passage.delivered - passage.unpack_start
+  RoomyPassage { read_end, unpack_start, delivered }
+}
+
+// That's what really happens with a buffer that can hold every asset at once.
+pub proof fn a_roomy_run_agrees(
+  assets: [Asset],
+  drive: Drive,
+  tight: ByteCount,
+  roomy: ByteCount,
+  at: Int,
+) {
+  require 0 <= at < assets.size
+  require every asset in assets { asset.size <= min(tight, roomy) }
+  require assets.sum(asset => asset.size) <= roomy
+  claim if run(assets, drive, tight) returns held_up and run(assets, drive, roomy) returns free {
+    expected = with_unlimited_buffer(held_up, at)
+    free[at].read_end == expected.read_end
+      and free[at].unpack_start == expected.unpack_start
+      and free[at].delivered == expected.delivered
+  }
+
+  if at > 0 { a_roomy_run_agrees(assets, drive, tight, roomy, at - 1) }
+}
