@@ -3,7 +3,7 @@ import ./assets { Asset }
 import ./bottlenecks { Stretch }
 import ./pipeline
 import ./playback { Delivery, Stall }
-import ./ticks { Drive, Ticks }
+import ./ticks { Drive, Ticks, rounds_up_to }
 import ./units { ByteCount, Milliseconds }
 
 // What the drives that are compared have in common.
@@ -25,15 +25,35 @@ pub data Outcome {
 
 pub fn Setup.run_on(self, drive: Drive) -> Outcome {
   proved require every asset in @assets { asset.size <= @buffer }
-  claim result.deliveries.size == @assets.size
+  claim result.drive == drive and result.deliveries.size == @assets.size
   claim every at, asset in @assets {
-    result.deliveries[at].needed == asset.needed.units * drive.speed
+    result.deliveries[at].size == asset.size
+      and result.deliveries[at].needed == asset.needed.units * drive.speed
       and result.deliveries[at].delivered == pipeline.run(@assets, drive, @buffer)[at].delivered
   }
 
   claim playback.is_enough(result.deliveries, drive, result.head_start_ms)
   claim result.head_start_ms == 0
     or not playback.is_enough(result.deliveries, drive, result.head_start_ms - 1)
+  claim match result.deciding_asset {
+    some(asset) => result.head_start_ms > 0 and playback.is_deciding(result.deliveries, asset)
+    none => result.head_start_ms == 0
+  }
+
+  claim result.stretches == bottlenecks.stretches(pipeline.run(@assets, drive, @buffer))
+  claim (result.stretches.last()?.to else 0) == result.last_delivery()
+
+  claim result.play_start == @loading_screen.units * drive.speed
+  claim playback.has_only_needed_stalls(result.stalls, result.deliveries, result.play_start)
+  claim playback.misses_no_stall(result.stalls, result.deliveries, result.play_start)
+
+  // Whoever takes the head start sees no stall. With a shorter loading screen, the stalls make up
+  // the rest.
+  claim if @loading_screen.units >= result.head_start_ms * 1_000_000 { result.stalls.is_empty() }
+  claim if not result.stalls.is_empty() {
+    waited = playback.delay_after(result.stalls, result.stalls.size, result.play_start)
+    rounds_up_to(waited, drive, result.head_start_ms)
+  }
 
   passages = pipeline.run(@assets, drive, @buffer)
   deliveries = List.filled_by(@assets.size, at => Delivery {
@@ -59,6 +79,8 @@ pub fn Outcome.head_start(self) -> Ticks { @head_start_ms * @drive.ticks_per_ms(
 pub fn Outcome.last_delivery(self) -> Ticks { @deliveries.last()?.delivered else 0 }
 
 pub fn Outcome.stalled_ms(self) -> i128 {
+  claim rounds_up_to(playback.delay_after(@stalls, @stalls.size, 0), @drive, result)
+
   @drive.ms_rounded_up(@stalls.sum(stall => stall.to - stall.from))
 }
 
@@ -67,9 +89,25 @@ pub data LateAsset { asset: Size, late_ms: i128, stall_ms: i128, stall_start: Ti
 
 // Returns the late assets in the order that play needs them.
 pub fn Outcome.late_assets(self) -> List<LateAsset> {
+  claim every asset, one in @deliveries {
+    result.count(entry => entry.asset == asset)
+      == if one.delivered > @play_start + one.needed { 1 } else { 0 }
+  }
+
+  claim every entry in result {
+    @deliveries.get(entry.asset) is some(one)
+      and rounds_up_to(one.delivered - @play_start - one.needed, @drive, entry.late_ms)
+  }
+
   stall_starts = Map.of(@stalls, stall => (stall.asset, stall.from))
   var late = List<LateAsset>()
   for asset, delivery in @deliveries {
+    invariant every entry in late { entry.asset < asset }
+    invariant every done in 0..asset {
+      late.count(entry => entry.asset == done)
+        == if @deliveries[done].delivered > @play_start + @deliveries[done].needed { 1 } else { 0 }
+    }
+
     late_ms = @drive.ms_rounded_up(delivery.lateness(@play_start))
     if late_ms <= 0 { continue }
     stall_start: Ticks? = stall_starts.get(asset)

@@ -20,6 +20,7 @@ pub spec fn is_enough(deliveries: [Delivery], drive: Drive, head_start_ms: Int) 
 // Returns the length of the shortest loading screen that has every asset on time.
 pub fn shortest_head_start_ms(deliveries: [Delivery], drive: Drive) -> i128 {
   claim result >= 0 and is_enough(deliveries, drive, result)
+  claim result == 0 or not is_enough(deliveries, drive, result - 1)  // It may not fit in an Int.
   claim every shorter: Int {
     if 0 <= shorter < result { not is_enough(deliveries, drive, shorter) }
   }

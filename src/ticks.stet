@@ -19,6 +19,10 @@ pub proof fn a_drive_reads_its_speed_in_a_second(drive: Drive) {
   claim drive.ticks(1000) == 1000 * drive.ticks_per_ms()
 }
 
+pub spec fn rounds_up_to(time: Int, drive: Drive, ms: Int) -> Bool {
+  (ms - 1) * drive.speed * 1_000_000 < time <= ms * drive.speed * 1_000_000
+}
+
 pub fn Drive.ms_rounded_up(self, time: Ticks) -> i128 { -(-time).floor_div(@ticks_per_ms()) }
 
 // This is only for drawing. No reported number goes through a float.
