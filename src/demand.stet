@@ -6,12 +6,57 @@ import ./ticks { Ticks }
 // Comparing totals wouldn't do, since bytes that came early can't stand in for those that are late.
 pub data Step { at: Ticks, needed_bytes: Int, missing_bytes: Int, missing_assets: Int }
 
+// The step that's in force at `now` is the last one to have begun.
+pub spec fn is_in_force(found: [Step], index: Int, now: Int) -> Bool {
+  0 <= index < found.size
+    and found[index].at <= now
+    and (index + 1 == found.size or now < found[index + 1].at)
+}
+
+pub spec fn is_missing(one: Delivery, play_start: Int, now: Int) -> Bool {
+  play_start + one.needed <= now < one.delivered
+}
+
+pub spec fn is_true_at(step: Step, deliveries: [Delivery], play_start: Int, now: Int) -> Bool {
+  step.needed_bytes
+      == deliveries.sum(one => if play_start + one.needed <= now { one.size } else { 0 })
+    and step.missing_bytes
+      == deliveries.sum(one => if is_missing(one, play_start, now) { one.size } else { 0 })
+    and step.missing_assets == deliveries.count(one => is_missing(one, play_start, now))
+}
+
 // Returns the steps in order. The first is at the start of loading, and nothing is missing in the
 // last.
 pub fn steps(deliveries: [Delivery], play_start: Ticks) -> List<Step> {
+  require play_start >= 0, deliveries.all(one => one.needed >= 0)
+  claim result.first()?.at == 0 and result.last()?.missing_assets == 0
+  claim every index in 1..result.size { result[index - 1].at < result[index].at }
+  claim every index, step in result {
+    every now: Ticks {
+      if is_in_force(result, index, now) { is_true_at(step, deliveries, play_start, now) }
+    }
+  }
+
   var found = List<Step>()
   var step = Step { at: 0, needed_bytes: 0, missing_bytes: 0, missing_assets: 0 }
-  for event in events(deliveries, play_start) {
+  in_order = events(deliveries, play_start)
+  for next, event in in_order {
+    invariant step.at == (in_order.get(next - 1)?.at else 0)
+    invariant adds_up(step, in_order[..next])
+    invariant (found.first()?.at else step.at) == 0
+    invariant every index, earlier in found {
+      until = found.get(index + 1)?.at else step.at
+      earlier.at < until and every now: Ticks {
+        if earlier.at <= now < until { is_true_at(earlier, deliveries, play_start, now) }
+      }
+    }
+
+    prove every now: Ticks {
+      if step.at <= now < event.at { is_true_at(step, deliveries, play_start, now) }
+    } by {
+      split_at(in_order, next, now)
+    }
+
     if event.at > step.at { found.push(step) }
     step.at = event.at
     match event.kind {
@@ -27,6 +72,15 @@ pub fn steps(deliveries: [Delivery], play_start: Ticks) -> List<Step> {
     }
   }
 
+  prove every now: Ticks {
+    if step.at <= now { is_true_at(step, deliveries, play_start, now) }
+  } by {
+    split_at(in_order, in_order.size, now)
+  }
+
+  prove every one in deliveries { not is_missing(one, play_start, i128.max_value()) }
+  prove is_true_at(step, deliveries, play_start, i128.max_value())
+
   found.push(step)
   found
 }
@@ -34,9 +88,62 @@ pub fn steps(deliveries: [Delivery], play_start: Ticks) -> List<Step> {
 type Kind = needed | missed | arrived_late
 data Event { at: Ticks, kind: Kind, size: Int }
 
+type Total = needed_bytes | missing_bytes | missing_assets
+
+spec fn change(event: Event, total: Total) -> Int {
+  sign = match event.kind {
+    :needed => 0
+    :missed => 1
+    :arrived_late => -1
+  }
+
+  match total {
+    :needed_bytes => if sign == 0 { event.size } else { 0 }
+    :missing_bytes => if sign == 0 { 0 } else if sign > 0 { event.size } else { -event.size }
+    :missing_assets => sign
+  }
+}
+
+spec fn change_by(found: [Event], total: Total, now: Int) -> Int {
+  found.sum(event => if event.at <= now { change(event, total) } else { 0 })
+}
+
+spec fn adds_up(step: Step, found: [Event]) -> Bool {
+  step.needed_bytes == found.sum(event => change(event, :needed_bytes))
+    and step.missing_bytes == found.sum(event => change(event, :missing_bytes))
+    and step.missing_assets == found.sum(event => change(event, :missing_assets))
+}
+
+spec fn tells_of(found: [Event], deliveries: [Delivery], play_start: Int, now: Int) -> Bool {
+  change_by(found, :needed_bytes, now)
+      == deliveries.sum(one => if play_start + one.needed <= now { one.size } else { 0 })
+    and change_by(found, :missing_bytes, now)
+      == deliveries.sum(one => if is_missing(one, play_start, now) { one.size } else { 0 })
+    and change_by(found, :missing_assets, now)
+      == deliveries.count(one => is_missing(one, play_start, now))
+}
+
+proof fn split_at(found: [Event], count: Int, now: Int) {
+  require 0 <= count <= found.size
+  require every index, event in found { (event.at <= now) == (index < count) }
+  claim every total: Total {
+    change_by(found, total, now) == found[..count].sum(event => change(event, total))
+  }
+}
+
 fn events(deliveries: [Delivery], play_start: Ticks) -> List<Event> {
+  proved require play_start >= 0 and every one in deliveries { one.needed >= 0 }
+  claim every later, event in result {
+    event.at >= 0 and every earlier in 0..later { result[earlier].at <= event.at }
+  }
+
+  claim every now: Ticks { tells_of(result, deliveries, play_start, now) }
+
   var found = List<Event>()
-  for delivery in deliveries {
+  for next, delivery in deliveries {
+    invariant every event in found { event.at >= 0 }
+    invariant every now: Ticks { tells_of(found, deliveries[..next], play_start, now) }
+
     due = play_start + delivery.needed
     size = delivery.size
     found.push(Event { at: due, kind: :needed, size })
