@@ -1,5 +1,7 @@
 // These tests run the real main on a simulated machine.
 import server/scenarios { CommandResult, read_file, run_command, start_command, write_file }
+import ./model
+import ./samples { Trial, written_ms }
 
 const level = """
   name,size,unpack_ms,needed_ms
@@ -38,6 +40,30 @@ test "drives are compared, and late assets are named" with scenarios {
     expect run_command("level.csv -d 100MB/s -d 1GB/s -b 80MB -o c.svg")
       == CommandResult { stdout: summary }
   })
+}
+
+fn expect_as_predicted(trial: Trial) {
+  expected = model.predict(trial)
+  options = "-d {trial.speed} -b {trial.buffer} -l {written_ms(trial.screen)}"
+  with_tool(() => {
+    run = run_command("- {options} -o c.svg", input: trial.csv())
+    expect run.exit_code == 0 and run.stderr == ""
+    lines = run.stdout.replace(",", "").lines().map(line => line.words().list().join(" "))
+    expect lines[3].ends_with("/s {expected.head_start} {expected.stall_count} {expected.set_by}")
+    expect lines[min(7, lines.size)..] == expected.late_rows
+
+    picture = (read_file("c.svg") else panic("it was saved")).replace(",", "")
+    expect picture.contains(">Head start {expected.head_start}<")
+    expect picture.contains(" {expected.stalled} in all<") == (expected.stall_count > 0)
+  })
+}
+
+test "the summary and the chart's figures match an exact model" (seed: u64) with scenarios {
+  expect_as_predicted(samples.varied(seed))
+}
+
+test "they match it with every number at either of its limits" with scenarios {
+  expect_as_predicted(samples.each_extreme())
 }
 
 test "the chart is printed, or saved if there's a file for it" with scenarios {

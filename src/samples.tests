@@ -1,4 +1,6 @@
-// Small levels for tests. A byte takes a millisecond to read, so they can be followed by hand.
+// Lists for tests. In a Level, a byte takes a millisecond to read, so it can be followed by hand.
+// A Trial has odd speeds, fractions of a millisecond and numbers up to the largest.
+import random
 import ./assets { Asset }
 import ./ticks { Drive }
 
@@ -28,4 +30,77 @@ pub fn listed(rows: Str) -> List<Asset> {
   assets.parse("name,size,unpack_ms,needed_ms\n{rows.replace(" ", "\n")}") catch _ {
     panic("a test's rows are valid")
   }
+}
+
+// Everything that a user gives for one drive. Times are in nanoseconds.
+pub data Trial { rows: List<TrialRow>, speed: Int, buffer: Int, screen: Int }
+pub data TrialRow { size: Int, unpack: Int, needed: Int }
+
+// Draws a trial at any scale that's allowed. Most often the reads, the unpacking and the needs take
+// about as long as each other, so that any of them can decide the outcome.
+pub fn varied(seed: u64) -> Trial {
+  var rng = random.new(seed)
+  count = 1 + rng.below(if rng.below(2) == 0 { 4 } else { 60 })
+  speed = max(up_to(edit rng, any_scale(edit rng)), 1)
+  most_size = any_scale(edit rng)
+  most_unpack = scale_near(edit rng, i128(most_size) * 1_000_000_000 / speed)
+  most_needed = scale_near(edit rng, i128(most_unpack) * count)
+
+  var rows = List<TrialRow>(), size_left = Int.max_value(), unpack_left = Int.max_value()
+  for _ in 0..count {
+    size = up_to(edit rng, min(most_size, size_left))
+    unpack = up_to(edit rng, min(most_unpack, unpack_left))
+    rows.push(TrialRow { size, unpack, needed: up_to(edit rng, most_needed) })
+    size_left -= size
+    unpack_left -= unpack
+  }
+
+  largest = rows.map(row => row.size).max() else panic("a trial has rows")
+  buffer = capped(i128(largest) + i128(up_to(edit rng, largest)) * rng.below(4))
+  Trial { rows, speed, buffer, screen: up_to(edit rng, most_needed) * rng.below(2) }
+}
+
+fn any_scale(edit rng: random.Rng) -> Int {
+  Int.max_value() >> if rng.below(4) == 0 { 0 } else { rng.below(63) }
+}
+
+fn scale_near(edit rng: random.Rng, time: i128) -> Int {
+  if rng.below(4) == 0 { any_scale(edit rng) } else { capped(time * (1 + rng.below(8)) / 4) }
+}
+
+// The two ends come up often, which also makes ties.
+fn up_to(edit rng: random.Rng, most: Int) -> Int {
+  match rng.below(6) {
+    0 => 0
+    1 => most
+    else => rng.below(max(most, 1))
+  }
+}
+
+fn capped(number: i128) -> Int { Int(min(number, i128(Int.max_value()))) }
+
+// Tries every pair of assets whose numbers, or their totals, are at a limit. Drawing seldom gets
+// there.
+pub fn each_extreme() -> Trial {
+  most = Int.max_value()
+  sizes = each((0, 0), (most, 0), (0, most))
+  unpacks = each((0, 0), (most, 0), (0, most))
+  rows: List<TrialRow> = [
+    TrialRow { size: sizes.0, unpack: unpacks.0, needed: each(0, most) },
+    TrialRow { size: sizes.1, unpack: unpacks.1, needed: each(0, most) },
+  ]
+  Trial { rows, speed: each(1, most), buffer: most, screen: each(0, most) }
+}
+
+pub fn written_ms(nanoseconds: Int) -> Text {
+  "{nanoseconds / 1_000_000}.{(nanoseconds % 1_000_000).zero_pad(6)}"
+}
+
+pub fn Trial.csv(self) -> Text {
+  var text = "name,size,unpack_ms,needed_ms\n"
+  for index, row in @rows {
+    text.add("asset{index},{row.size},{written_ms(row.unpack)},{written_ms(row.needed)}\n")
+  }
+
+  text
 }

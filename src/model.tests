@@ -1,0 +1,102 @@
+// A slow model of the rules, in numbers that can't overflow. It shares no code with the program.
+import big { Integer }
+import ./samples { Trial, written_ms }
+
+// The figures are worded as in the summary, without commas or padding.
+pub data Prediction {
+  head_start: Text,
+  set_by: Text,
+  stall_count: Int,
+  stalled: Text,
+  late_rows: List<Text>,
+}
+
+pub fn predict(trial: Trial) -> Prediction {
+  delivered = delivery_times(trial)
+  needed = trial.rows.map(row => time_of(trial, row.needed))
+  screen = time_of(trial, trial.screen)
+
+  var head_start = zero(), set_by = "-"
+  for asset, need in needed {
+    if is_before(need.add(head_start), delivered[asset]) {
+      head_start = delivered[asset].sub(need)
+      set_by = "asset{asset}"
+    }
+  }
+
+  // Play goes from one need to the next, and waits at each for the last of its assets.
+  var stalled = zero(), stall_count = 0, late_rows = List<Text>()
+  var moments = trial.rows.map(row => row.needed).sorted()
+  moments.dedup()
+  for moment in moments {
+    together = List.filled_by(needed.size, at => at).filter(at => trial.rows[at].needed == moment)
+    due = screen.add(time_of(trial, moment))
+    reached = due.add(stalled)
+    var resumed = reached, awaited = -1
+    for asset in together {
+      if is_before(resumed, delivered[asset]) {
+        resumed = delivered[asset]
+        awaited = asset
+      }
+    }
+
+    for asset in together.filter(at => is_before(due, delivered[at])) {
+      late = reported(trial, delivered[asset].sub(due))
+      stall = if asset == awaited { reported(trial, resumed.sub(reached)) } else { "-" }
+      late_rows.push("{written_ms(moment).without_trailing_zeros()} ms {late} {stall} asset{asset}")
+    }
+
+    if awaited >= 0 { stall_count += 1 }
+    stalled = resumed.sub(due)
+  }
+
+  Prediction {
+    head_start: reported(trial, head_start),
+    set_by,
+    stall_count,
+    stalled: reported(trial, stalled),
+    late_rows,
+  }
+}
+
+// Plays the machine out. It starts whatever can start, and then skips to the next thing to finish.
+fn delivery_times(trial: Trial) -> List<Integer> {
+  rows = trial.rows
+  var delivered = List<Integer>(), now = zero(), free = trial.buffer, fully_read = 0
+  var read_ends: Integer? = none, unpack_ends: Integer? = none
+  while delivered.size < rows.size {
+    if read_ends is none and rows.get(fully_read) is some(row) and row.size <= free {
+      free -= row.size
+      read_ends = now.add(Integer.from_int(row.size).mul_int(1_000_000_000))
+    }
+
+    if unpack_ends is none and delivered.size < fully_read {
+      unpack_ends = now.add(time_of(trial, rows[delivered.size].unpack))
+    }
+
+    if read_ends is some(end) and is_before(end, unpack_ends else end.add_int(1)) {
+      now = end
+      fully_read += 1
+      read_ends = none
+    } else {
+      now = unpack_ends.take() else panic("one of the stages is at work")
+      free += rows[delivered.size].size
+      delivered.push(now)
+    }
+  }
+
+  delivered
+}
+
+// A time is kept as its nanoseconds multiplied by the drive's speed.
+fn time_of(trial: Trial, nanoseconds: Int) -> Integer {
+  Integer.from_int(nanoseconds).mul_int(trial.speed)
+}
+
+fn reported(trial: Trial, time: Integer) -> Text {
+  ms = time.div_rem_truncated(time_of(trial, 1_000_000)) else panic("a speed is above zero")
+  "{ms.quotient.add_int(ms.remainder.sign())} ms"
+}
+
+fn zero() -> Integer { Integer.from_int(0) }
+fn is_before(time: Integer, other: Integer) -> Bool { time.compare(other) < 0 }
