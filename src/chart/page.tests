@@ -1,5 +1,6 @@
 import ../samples { Level, PlayTime, listed }
 import ../ticks { Drive }
+import ./reading { bars, between, groups, paths, words }
 
 fn chart(
   rows: Str,
@@ -11,31 +12,6 @@ fn chart(
   loading_screen = units.Milliseconds.units(screen_ms * 1_000_000)
   setup = Setup { assets: listed(rows), buffer, loading_screen }
   draw(setup, speeds.map(speed => setup.run_on(Drive { speed })), most_names)
-}
-
-// Returns every piece of the text that lies between the two markers.
-fn between(text: Str, start: Str, end: Str) -> List<Text> {
-  text.split_text(start).list()[1..].map(piece => "{piece.cut_text(end).0}")
-}
-
-fn groups(picture: Str, name: Str) -> Text {
-  between(picture, "<g class='{name}'", "</g>").join("")
-}
-
-fn paths(picture: Str, group: Str) -> List<Text> { between(groups(picture, group), " d='", "'") }
-
-// Describes each of a group's rectangles by its color and its left and right edges.
-fn bars(picture: Str, group: Str) -> List<Text> {
-  between(groups(picture, group), "<path d='M", "/>").map(bar => {
-    color = svg.Color.all.first_where(one => bar.contains(one.hex)) else panic("it has a color")
-    left = bar.cut(' ').0.to_int() else panic("it has an x")
-    width = between(bar, "h", "v")[0].to_int() else panic("it has a width")
-    "{color.name} {left}..{left + width}"
-  })
-}
-
-fn words(picture: Str) -> List<Text> {
-  between(picture, "<text ", "</text>").map(element => "{element.cut('>').1 else ""}")
 }
 
 // These arrive at 15 and 36 ms. The axes end at 40, so a millisecond is 11 pixels and a byte is 7.

@@ -1,7 +1,7 @@
 // Shades the bytes that are needed and haven't arrived. The shading hangs from the demand curve. It
 // reaches past the delivery curve where assets were read before others that are needed sooner.
 import markup
-import ../demand
+import ../demand { Step }
 import ../outcome { Outcome }
 import ./frame { Frame, width }
 import ./svg
@@ -17,7 +17,8 @@ data Gap { top: Int, bottom: Int }
 
 pub fn draw(frame: Frame, outcome: Outcome) -> Html {
   var shapes = List<Html>(), washes = List<Html>(), left = 0
-  for run in gaps_by_column(frame, outcome).chunks_by(gap => gap is none) {
+  steps = demand.steps(outcome.deliveries, outcome.play_start)
+  for run in gaps_by_column(frame, steps).chunks_by(gap => gap is none) {
     gaps = run.filter_map(gap => gap)
     if not gaps.is_empty() {
       shapes.push(svg.area(outline(left, gaps), :red, opacity))
@@ -31,9 +32,25 @@ pub fn draw(frame: Frame, outcome: Outcome) -> Html {
   Html.join([svg.group("washes", washes), svg.group("shortfalls", shapes)])
 }
 
-fn gaps_by_column(frame: Frame, outcome: Outcome) -> List<Gap?> {
+// An asset is missing during this step, which falls in column x.
+spec fn is_short_in(frame: Frame, steps: [Step], index: Int, x: Int) -> Bool {
+  step = steps.get(index) else return false
+  next = steps.get(index + 1) else return false
+  left = min(frame.x(step.at), width - 1)
+  step.missing_assets != 0 and (x == left or left < x < frame.x(next.at))
+}
+
+fn gaps_by_column(frame: Frame, steps: [Step]) -> List<Gap?> {
+  claim result.size == width
+  claim every x, gap in result {
+    (gap is not none) == any index in 0..steps.size { is_short_in(frame, steps, index, x) }
+  }
+
+  claim every gap in result {
+    if gap is some(shaded) { shaded.bottom - shaded.top >= 4 }
+  }
+
   var gaps: List<Gap?> = List.filled(width, none)
-  steps = demand.steps(outcome.deliveries, outcome.play_start)
   for index, step in steps {
     if step.missing_assets == 0 { continue }
     top = frame.y(step.needed_bytes)

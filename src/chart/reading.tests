@@ -1,0 +1,90 @@
+// Reads a chart back from its SVG.
+import ../assets
+import ../outcome { Outcome, Setup }
+import ../samples { Trial }
+import ../ticks { Drive, Ticks }
+import ../units { Milliseconds }
+import ./page
+import ./svg
+
+// Returns every piece of the text that lies between the two markers.
+pub fn between(text: Str, start: Str, end: Str) -> List<Text> {
+  text.split_text(start).list()[1..].map(piece => "{piece.cut_text(end).0}")
+}
+
+pub fn groups(picture: Str, name: Str) -> Text {
+  between(picture, "<g class='{name}'", "</g>").join("")
+}
+
+pub fn paths(picture: Str, group: Str) -> List<Text> {
+  between(groups(picture, group), " d='", "'")
+}
+
+// Describes each of a group's rectangles by its color and its left and right edges.
+pub fn bars(picture: Str, group: Str) -> List<Text> {
+  between(groups(picture, group), "<path d='M", "/>").map(bar => {
+    color = svg.Color.all.first_where(one => bar.contains(one.hex)) else panic("it has a color")
+    left = bar.cut(' ').0.to_int() else panic("it has an x")
+    width = between(bar, "h", "v")[0].to_int() else panic("it has a width")
+    "{color.name} {left}..{left + width}"
+  })
+}
+
+pub fn words(picture: Str) -> List<Text> {
+  between(picture, "<text ", "</text>").map(element => "{element.cut('>').1 else ""}")
+}
+
+// Returns the y of each level line that the paths draw across each column of the plot.
+pub fn levels_by_column(outlines: [Text]) -> List<List<Int>> {
+  var columns = List.filled(440, List<Int>())
+  for outline in outlines {
+    var x = 0, y = 0
+    for command in outline.replace("H", " H").replace("V", " V").replace("Z", "").words() {
+      number = command.trim_prefix("M").trim_prefix("H").trim_prefix("V").to_int()
+        else panic("a command has a number")
+      if command.starts_with("H") {
+        for column in min(x, number)..max(x, number) { columns[column].push(y) }
+      }
+
+      if command[0] is 'M' | 'H' { x = number } else { y = number }
+    }
+  }
+
+  columns
+}
+
+// A chart of one drive, with the scales that a reader would take from its axes' labels.
+pub data Drawn { outcome: Outcome, picture: Text, last_ms: F64, top_bytes: F64 }
+
+pub fn drawn(trial: Trial) -> Drawn {
+  list = assets.parse(trial.csv()) catch _ { panic("a trial's rows are valid") }
+  loading_screen = Milliseconds.units(trial.screen)
+  setup = Setup { assets: list, buffer: trial.buffer, loading_screen }
+  outcome = setup.run_on(Drive { speed: trial.speed })
+  picture = page.draw(setup, [outcome], 16)
+  labels = words(groups(picture, "grid"))
+  last_ms = value_of(labels[labels.size - 1])
+  top_bytes = value_of(labels.last_where(label => label.ends_with("B")) else panic("it has bytes"))
+  Drawn { outcome, picture, last_ms, top_bytes }
+}
+
+fn value_of(label: Str) -> F64 {
+  (number, unit) = label.cut(' ')
+  scale = match unit else "" {
+    "ms" | "B" => 1.0
+    "s" | "kB" => 1e3
+    "MB" => 1e6
+    "GB" => 1e9
+    "TB" => 1e12
+    else => panic("a label has a unit")
+  }
+
+  scale * (number.replace(",", "").to_float() else panic("a label has a number"))
+}
+
+// These are true positions, before any rounding to a pixel.
+pub fn Drawn.x(self, time: Ticks) -> F64 {
+  F64(time) / F64(@outcome.drive.speed) / 1e6 / @last_ms * 440.0
+}
+
+pub fn Drawn.y(self, bytes: Int) -> F64 { 280.0 - F64(bytes) / @top_bytes * 280.0 }

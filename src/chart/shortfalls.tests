@@ -1,0 +1,68 @@
+import ../samples
+import ./reading { Drawn, levels_by_column, paths }
+
+// Anything this close to halfway between two pixels may be rounded to either.
+const slack = 1e-6
+
+// An asset's bytes, and where on the plot it's needed and where it arrives.
+data Span { size: Int, due: F64, arrives: F64, is_late: Bool }
+
+fn spans_of(chart: Drawn) -> List<Span> {
+  chart.outcome.deliveries.map(one => {
+    due = chart.outcome.play_start + one.needed
+    Span {
+      size: one.size,
+      due: chart.x(due),
+      arrives: chart.x(one.delivered),
+      is_late: due < one.delivered,
+    }
+  })
+}
+
+fn expect_shaded_in_place(chart: Drawn) {
+  spans = spans_of(chart)
+  late = spans.filter(span => span.is_late)
+  shading = levels_by_column(paths(chart.picture, "shortfalls"))
+  washes = levels_by_column(paths(chart.picture, "washes"))
+  for x, levels in shading {
+    // A column stands for the moment at its middle, and for any brief shortfall that rounds to it.
+    middle = F64(x) + 0.5
+    from = F64(x) - 0.5 - slack
+    to = slack + if x == 439 { 440.0 } else { middle }
+    expect washes[x].is_empty() == levels.is_empty()
+    if levels.is_empty() {
+      expect not late.any(span => span.due < middle - slack and span.arrives > middle + slack)
+      expect not late.any(span => from + 2.0 * slack < span.due < to - 2.0 * slack)
+      continue
+    }
+
+    expect late.any(span => span.due <= to and span.arrives >= from)
+
+    // The shading runs from the bytes that are needed down to those of them that have arrived.
+    expect levels.size == 2
+    top = F64(min(levels[0], levels[1]))
+    bottom = F64(max(levels[0], levels[1]))
+    expect needed_y(chart, spans, to) - 0.5 - slack
+      <= top
+      <= needed_y(chart, spans, from) + 0.5 + slack
+    expect bottom >= max(in_hand_y(chart, spans, to) - 0.5 - slack, top + 4.0)
+    expect bottom
+      <= max(in_hand_y(chart, spans, from), needed_y(chart, spans, from) + 4.0) + 0.5 + slack
+  }
+}
+
+fn needed_y(chart: Drawn, spans: [Span], x: F64) -> F64 {
+  chart.y(spans.sum(span => if span.due <= x { span.size } else { 0 }))
+}
+
+fn in_hand_y(chart: Drawn, spans: [Span], x: F64) -> F64 {
+  chart.y(spans.sum(span => if max(span.due, span.arrives) <= x { span.size } else { 0 }))
+}
+
+test "the shading is where assets are missing, and as deep as their bytes" (seed: u64) {
+  expect_shaded_in_place(reading.drawn(samples.varied(seed)))
+}
+
+test "so it is with every number at either of its limits" {
+  expect_shaded_in_place(reading.drawn(samples.each_extreme()))
+}
