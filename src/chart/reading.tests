@@ -20,14 +20,31 @@ pub fn paths(picture: Str, group: Str) -> List<Text> {
   between(groups(picture, group), " d='", "'")
 }
 
-// Describes each of a group's rectangles by its color and its left and right edges.
-pub fn bars(picture: Str, group: Str) -> List<Text> {
+data Bar { color: svg.Color, left: Int, right: Int }
+
+fn rectangles(picture: Str, group: Str) -> List<Bar> {
   between(groups(picture, group), "<path d='M", "/>").map(bar => {
     color = svg.Color.all.first_where(one => bar.contains(one.hex)) else panic("it has a color")
     left = bar.cut(' ').0.to_int() else panic("it has an x")
     width = between(bar, "h", "v")[0].to_int() else panic("it has a width")
-    "{color.name} {left}..{left + width}"
+    Bar { color, left, right: left + width }
   })
+}
+
+// Describes each of a group's rectangles by its color and its left and right edges.
+pub fn bars(picture: Str, group: Str) -> List<Text> {
+  rectangles(picture, group).map(bar => "{bar.color.name} {bar.left}..{bar.right}")
+}
+
+// Returns a strip's color in each column, as far as it goes.
+pub fn colors_by_column(picture: Str, strip: Str) -> List<svg.Color> {
+  var colors = List<svg.Color>()
+  for bar in rectangles(picture, strip) {
+    expect bar.left == colors.size < bar.right
+    colors.grow_to(bar.right, bar.color)
+  }
+
+  colors
 }
 
 pub fn words(picture: Str) -> List<Text> {
@@ -82,9 +99,31 @@ fn value_of(label: Str) -> F64 {
   scale * (number.replace(",", "").to_float() else panic("a label has a number"))
 }
 
+// Anything this close to halfway between two pixels may be rounded to either.
+pub const slack = 1e-6
+
 // These are true positions, before any rounding to a pixel.
 pub fn Drawn.x(self, time: Ticks) -> F64 {
   F64(time) / F64(@outcome.drive.speed) / 1e6 / @last_ms * 440.0
 }
 
 pub fn Drawn.y(self, bytes: Int) -> F64 { 280.0 - F64(bytes) / @top_bytes * 280.0 }
+
+// A time from `start` to `end` has to mark a column if it covers the column's middle, or if its
+// start rounds to that column. It may do so if it comes within rounding of that.
+pub fn must_mark(x: Int, start: F64, end: F64) -> Bool {
+  (from, to) = rounding_to(x)
+  middle = F64(x) + 0.5
+  (start < middle - slack and end > middle + slack) or from + 2.0 * slack < start < to - 2.0 * slack
+}
+
+pub fn may_mark(x: Int, start: F64, end: F64) -> Bool {
+  (from, to) = rounding_to(x)
+  start <= to and end >= from
+}
+
+// Returns the first and last positions that may be rounded to a column. The last column takes the
+// edge too.
+pub fn rounding_to(x: Int) -> (F64, F64) {
+  (F64(x) - 0.5 - slack, slack + if x == 439 { 440.0 } else { F64(x) + 0.5 })
+}

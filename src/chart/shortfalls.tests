@@ -1,8 +1,5 @@
 import ../samples
-import ./reading { Drawn, levels_by_column, paths }
-
-// Anything this close to halfway between two pixels may be rounded to either.
-const slack = 1e-6
+import ./reading { Drawn, levels_by_column, may_mark, must_mark, paths, slack }
 
 // An asset's bytes, and where on the plot it's needed and where it arrives.
 data Span { size: Int, due: F64, arrives: F64, is_late: Bool }
@@ -25,21 +22,17 @@ fn expect_shaded_in_place(chart: Drawn) {
   shading = levels_by_column(paths(chart.picture, "shortfalls"))
   washes = levels_by_column(paths(chart.picture, "washes"))
   for x, levels in shading {
-    // A column stands for the moment at its middle, and for any brief shortfall that rounds to it.
-    middle = F64(x) + 0.5
-    from = F64(x) - 0.5 - slack
-    to = slack + if x == 439 { 440.0 } else { middle }
     expect washes[x].is_empty() == levels.is_empty()
     if levels.is_empty() {
-      expect not late.any(span => span.due < middle - slack and span.arrives > middle + slack)
-      expect not late.any(span => from + 2.0 * slack < span.due < to - 2.0 * slack)
+      expect not late.any(span => must_mark(x, span.due, span.arrives))
       continue
     }
 
-    expect late.any(span => span.due <= to and span.arrives >= from)
+    expect late.any(span => may_mark(x, span.due, span.arrives))
 
     // The shading runs from the bytes that are needed down to those of them that have arrived.
     expect levels.size == 2
+    (from, to) = reading.rounding_to(x)
     top = F64(min(levels[0], levels[1]))
     bottom = F64(max(levels[0], levels[1]))
     expect needed_y(chart, spans, to) - 0.5 - slack
