@@ -25,9 +25,22 @@ pub ListError is Shown {
   fn text(self) -> LogLine { @message }
 }
 
+// It has no control character, line break or mark that reorders text, and nothing that XML forbids.
+spec fn is_harmless(name: [u8]) -> Bool {
+  every code in utf8_chars(name) {
+    code >= 0x20
+      and not (0x7f <= code <= 0x9f or 0x2028 <= code <= 0x202e or 0x2066 <= code <= 0x2069)
+      and code is not 0x61c | 0x200e | 0x200f | 0xfffe | 0xffff
+  }
+}
+
 // Returns the assets in read order. Their total size and total unpacking time each fit in 64 bits,
 // which is what keeps the later arithmetic from overflowing.
 pub fn parse(text: Str) -> List<Asset> {
+  claim if succeeds {
+    every asset in result { is_harmless(asset.name) }
+  }
+
   var reader = csv.named_reader(text, ',')
   reader.rename_columns(name => name.trim().lower_ascii())
 
@@ -50,6 +63,8 @@ pub fn parse(text: Str) -> List<Asset> {
 
 // Replaces the characters that a terminal would obey, or that XML forbids.
 fn printable(name: Str) -> Text {
+  claim is_harmless(result)
+
   var safe = ""
   for char in name.chars {
     is_unsafe = char.is_unsafe_to_print() or char is '\u{fffe}' | '\u{ffff}'

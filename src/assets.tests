@@ -36,6 +36,32 @@ test "a name loses what can't be shown safely" {
   expect parse(header + "\"é{char}b\",1,0,0")[0].name == "é\u{fffd}b"
 }
 
+test "of all characters, only the unsafe ones are replaced" {
+  var replaced = List<(Int, Int)>()
+  for code in 0..=0x10ffff {
+    char = Char.of(u32(code)) else continue
+    shown = printable("{char}")
+    if shown == "{char}" { continue }
+    expect shown == "\u{fffd}"
+    if edit replaced.last() is some(run) and run.1 == code - 1 {
+      run.1 = code
+    } else {
+      replaced.push((code, code))
+    }
+  }
+
+  expect replaced.map(((first, last)) => "{first.hex(4)}-{last.hex(4)}") == [
+    "0000-001f",  // controls
+    "007f-009f",
+    "061c-061c",  // direction marks, and line and paragraph separators
+    "200e-200f",
+    "2028-202e",
+    "2066-2069",
+    "fffe-ffff",      // forbidden in XML
+    "10fe80-10feff",  // Stet's stand-ins for bytes that aren't UTF-8
+  ]
+}
+
 test "an asset that just fills the buffer isn't too large" {
   list = parse(header + "a,11,0,0\nb,10,0,0\nc,12,0,0")
   expect too_large(list, 10).map(asset => asset.name) == ["a", "c"]
