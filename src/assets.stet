@@ -34,9 +34,15 @@ spec fn is_harmless(name: [u8]) -> Bool {
   }
 }
 
-// Returns the assets in read order. Their total size and total unpacking time each fit in 64 bits,
-// which is what keeps the later arithmetic from overflowing.
+// The total size and total unpacking time each fit in 64 bits, which is what keeps the later
+// arithmetic from overflowing.
+pub spec fn is_countable(assets: [Asset]) -> Bool {
+  assets.sum(asset => asset.size) < 1 << 63 and assets.sum(asset => asset.unpack.units) < 1 << 63
+}
+
+// Returns the assets in read order.
 pub fn parse(text: Str) -> List<Asset> {
+  claim if succeeds { is_countable(result) }
   claim if succeeds {
     every asset in result { is_harmless(asset.name) }
   }

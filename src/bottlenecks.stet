@@ -45,6 +45,7 @@ spec fn time_blamed(found: [Stretch], bottleneck: Bottleneck) -> Int {
 // until an asset begins unpacking goes to the stage that would still have been the last one ready.
 pub fn stretches(passages: [Passage]) -> List<Stretch> {
   proved require pipeline.is_orderly(passages)
+  claim never panics
   claim is_unbroken(result)
   claim end_of(result) == (passages.last()?.delivered else 0)
   claim every at in 0..passages.size { is_turn_blamed(result, passages, at) }

@@ -1,5 +1,5 @@
 // All that's worked out for one drive.
-import ./assets { Asset }
+import ./assets { Asset, is_countable }
 import ./bottlenecks { Stretch }
 import ./pipeline
 import ./playback { Delivery, Stall }
@@ -25,6 +25,8 @@ pub data Outcome {
 
 pub fn Setup.run_on(self, drive: Drive) -> Outcome {
   proved require every asset in @assets { asset.size <= @buffer }
+  proved require is_countable(@assets)
+  claim never panics
   claim result.drive == drive and result.deliveries.size == @assets.size
   claim every at, asset in @assets {
     result.deliveries[at].size == asset.size

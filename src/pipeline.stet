@@ -1,6 +1,6 @@
 // Runs the assets through the drive, the buffer and the unpacker.
-import ./assets { Asset }
-import ./ticks { Drive, Ticks, read_time }
+import ./assets { Asset, is_countable }
+import ./ticks { Drive, Ticks, longest_load, read_time }
 import ./units { ByteCount }
 
 // One asset's way through the pipeline, timed from the start of loading. The asset has room in the
@@ -16,7 +16,7 @@ pub spec fn is_orderly(passages: [Passage]) -> Bool {
     previous = passages.get(at - 1) else idle
     0 <= previous.read_end <= passage.read_start <= passage.read_end
       and passage.unpack_start == max(passage.read_end, previous.delivered)
-      and passage.unpack_start <= passage.delivered
+      and passage.unpack_start <= passage.delivered <= longest_load
   }
 }
 
@@ -54,9 +54,23 @@ spec fn bytes_before(assets: [Asset], end: Int) -> Int {
   if 0 <= end <= assets.size { assets[..end].sum(asset => asset.size) } else { 0 }
 }
 
+// How long the assets before `end` would take if reading and unpacking never overlapped.
+spec fn work_before(assets: [Asset], drive: Drive, end: Int) -> Int {
+  if not 0 <= end <= assets.size { return 0 }
+  bytes_before(assets, end) * 1_000_000_000
+    + assets[..end].sum(asset => asset.unpack.units) * drive.speed
+}
+
+proof fn work_is_limited(assets: [Asset], drive: Drive, end: Int) {
+  require is_countable(assets)
+  claim 0 <= work_before(assets, drive, end) <= longest_load
+}
+
 // Returns a passage for each asset.
 pub fn run(assets: [Asset], drive: Drive, buffer: ByteCount) -> List<Passage> {
   require assets.all(asset => asset.size <= buffer)
+  proved require is_countable(assets)
+  claim never panics
   claim result.size == assets.size and is_orderly(result)
   claim every at in 0..assets.size { follows_stages(assets, drive, result, at) }
   claim every at in 0..assets.size { has_room(assets, buffer, result, at) }
@@ -69,6 +83,15 @@ pub fn run(assets: [Asset], drive: Drive, buffer: ByteCount) -> List<Passage> {
     invariant held == bytes_before(assets, next) - bytes_before(assets, oldest)
     invariant every at in 0..next { has_room(assets, buffer, passages, at) }
     invariant every at in 0..next { is_read_promptly(assets, buffer, passages, at) }
+    invariant every passage in passages {
+      0 <= passage.read_end <= passage.delivered <= work_before(assets, drive, next)
+    }
+
+    proof work_is_limited(assets, drive, next + 1)
+    prove work_before(assets, drive, next + 1)
+      == work_before(assets, drive, next)
+        + asset.size * 1_000_000_000
+        + asset.unpack.units * drive.speed
 
     previous = passages.last() else idle
     var read_start = previous.read_end
@@ -124,7 +147,7 @@ pub proof fn a_roomy_run_agrees(
   roomy: ByteCount,
   at: Int,
 ) {
-  require 0 <= at < assets.size
+  require 0 <= at < assets.size, is_countable(assets)
   require every asset in assets { asset.size <= min(tight, roomy) }
   require assets.sum(asset => asset.size) <= roomy
   claim if run(assets, drive, tight) returns held_up and run(assets, drive, roomy) returns free {

@@ -4,6 +4,12 @@ import ./units { ByteCount, BytesPerSecond, Milliseconds }
 
 pub type Ticks = i128
 
+// No time that the user can write is longer than this, on the fastest drive.
+pub const longest_time: Ticks = i128(Int.max_value()) * Int.max_value()
+
+// Nor does any list take longer than this to read and then unpack.
+pub const longest_load: Ticks = i128(Int.max_value()) * 1_000_000_000 + longest_time
+
 // The length of a tick depends on the drive, so ticks from two drives can't be compared.
 pub data Drive { speed: BytesPerSecond }
 
