@@ -53,7 +53,7 @@ pub fn stretches(passages: [Passage]) -> List<Stretch> {
     is_blamed(result, last.unpack_start, last.delivered, :unpacking)
   }
 
-  // Nobody is sent to improve a part that can't give back the time that it's blamed for.
+  // The buffer is blamed for just the time that it costs, and no stage for longer than it works.
   claim time_blamed(result, :buffer)
     == end_of(result) - with_unlimited_buffer(passages, passages.size - 1).delivered
   claim time_blamed(result, :drive) <= passages.sum(one => one.read_end - one.read_start)
@@ -64,9 +64,10 @@ pub fn stretches(passages: [Passage]) -> List<Stretch> {
   for at, passage in passages {
     invariant previous == (passages.get(at - 1) else pipeline.idle) and unpaid_wait >= 0
     invariant end_of(found) == previous.unpack_start
-    invariant is_unbroken(found)
     invariant every done in 0..at { is_turn_blamed(found, passages, done) }
     invariant every done in 0..at { passages[done].unpack_start <= previous.unpack_start }
+
+    // The unpacker is behind an unlimited buffer's by just what the buffer has been blamed for.
     invariant {
       roomy = with_unlimited_buffer(passages, at - 1)
       lost = time_blamed(found, :buffer)

@@ -1,4 +1,6 @@
 // What play asks for as time goes on, if it never pauses, and how much of that hasn't arrived.
+part proofs/demand
+
 import ./playback { Delivery }
 import ./ticks { Ticks }
 
@@ -17,6 +19,7 @@ pub spec fn is_missing(one: Delivery, play_start: Int, now: Int) -> Bool {
   play_start + one.needed <= now < one.delivered
 }
 
+// The step's figures are what a count of the assets gives at that moment.
 pub spec fn is_true_at(step: Step, deliveries: [Delivery], play_start: Int, now: Int) -> Bool {
   step.needed_bytes
       == deliveries.sum(one => if play_start + one.needed <= now { one.size } else { 0 })
@@ -78,6 +81,7 @@ pub fn steps(deliveries: [Delivery], play_start: Ticks) -> List<Step> {
     split_at(in_order, in_order.size, now)
   }
 
+  // Every asset has arrived by the end of time, when the last step is still in force.
   prove every one in deliveries { not is_missing(one, play_start, i128.max_value()) }
   prove is_true_at(step, deliveries, play_start, i128.max_value())
 
@@ -88,49 +92,7 @@ pub fn steps(deliveries: [Delivery], play_start: Ticks) -> List<Step> {
 type Kind = needed | missed | arrived_late
 data Event { at: Ticks, kind: Kind, size: Int }
 
-type Total = needed_bytes | missing_bytes | missing_assets
-
-spec fn change(event: Event, total: Total) -> Int {
-  sign = match event.kind {
-    :needed => 0
-    :missed => 1
-    :arrived_late => -1
-  }
-
-  match total {
-    :needed_bytes => if sign == 0 { event.size } else { 0 }
-    :missing_bytes => if sign == 0 { 0 } else if sign > 0 { event.size } else { -event.size }
-    :missing_assets => sign
-  }
-}
-
-spec fn change_by(found: [Event], total: Total, now: Int) -> Int {
-  found.sum(event => if event.at <= now { change(event, total) } else { 0 })
-}
-
-spec fn adds_up(step: Step, found: [Event]) -> Bool {
-  step.needed_bytes == found.sum(event => change(event, :needed_bytes))
-    and step.missing_bytes == found.sum(event => change(event, :missing_bytes))
-    and step.missing_assets == found.sum(event => change(event, :missing_assets))
-}
-
-spec fn tells_of(found: [Event], deliveries: [Delivery], play_start: Int, now: Int) -> Bool {
-  change_by(found, :needed_bytes, now)
-      == deliveries.sum(one => if play_start + one.needed <= now { one.size } else { 0 })
-    and change_by(found, :missing_bytes, now)
-      == deliveries.sum(one => if is_missing(one, play_start, now) { one.size } else { 0 })
-    and change_by(found, :missing_assets, now)
-      == deliveries.count(one => is_missing(one, play_start, now))
-}
-
-proof fn split_at(found: [Event], count: Int, now: Int) {
-  require 0 <= count <= found.size
-  require every index, event in found { (event.at <= now) == (index < count) }
-  claim every total: Total {
-    change_by(found, total, now) == found[..count].sum(event => change(event, total))
-  }
-}
-
+// Returns the events in order of time.
 fn events(deliveries: [Delivery], play_start: Ticks) -> List<Event> {
   proved require play_start >= 0 and every one in deliveries { one.needed >= 0 }
   claim every later, event in result {

@@ -105,10 +105,6 @@ pub fn Outcome.late_assets(self) -> List<LateAsset> {
   var late = List<LateAsset>()
   for asset, delivery in @deliveries {
     invariant every entry in late { entry.asset < asset }
-    invariant every done in 0..asset {
-      late.count(entry => entry.asset == done)
-        == if @deliveries[done].delivered > @play_start + @deliveries[done].needed { 1 } else { 0 }
-    }
 
     late_ms = @drive.ms_rounded_up(delivery.lateness(@play_start))
     if late_ms <= 0 { continue }

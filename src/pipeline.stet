@@ -82,7 +82,11 @@ pub fn run(assets: [Asset], drive: Drive, buffer: ByteCount) -> List<Passage> {
     invariant passages.size == next and 0 <= oldest <= next
     invariant held == bytes_before(assets, next) - bytes_before(assets, oldest)
     invariant every at in 0..next { has_room(assets, buffer, passages, at) }
+
+    // The prover can find this one itself, but it's as much a part of the argument as the last.
     invariant every at in 0..next { is_read_promptly(assets, buffer, passages, at) }
+
+    // No time is later than all the work so far laid end to end, so none overflows.
     invariant every passage in passages {
       0 <= passage.read_end <= passage.delivered <= work_before(assets, drive, next)
     }

@@ -99,7 +99,7 @@ pub fn stalls(deliveries: [Delivery], play_start: Ticks) -> List<Stall> {
   var by_need = List.filled_by(deliveries.size, asset => asset)
   by_need.sort_by(asset => (deliveries[asset].needed, -deliveries[asset].delivered))
 
-  var found = List<Stall>(), delay = play_start
+  // It has every asset, in order of need. Among those needed together, the last to arrive is first.
   prove every asset in by_need { 0 <= asset < deliveries.size }
   prove every asset in 0..deliveries.size { by_need.has(asset) }
   prove every j in 0..by_need.size {
@@ -110,6 +110,7 @@ pub fn stalls(deliveries: [Delivery], play_start: Ticks) -> List<Stall> {
     }
   }
 
+  var found = List<Stall>(), delay = play_start
   for next, asset in by_need {
     invariant delay == delay_after(found, found.size, play_start)
     invariant has_only_needed_stalls(found, deliveries, play_start)
@@ -117,6 +118,7 @@ pub fn stalls(deliveries: [Delivery], play_start: Ticks) -> List<Stall> {
       deliveries[by_need[done]].delivered <= deliveries[by_need[done]].needed + delay
     }
 
+    // What's needed at the moment of the last stall has arrived by its end.
     invariant if found.last() is some(last) {
       every rest in next..by_need.size {
         one = deliveries[by_need[rest]]
@@ -124,6 +126,7 @@ pub fn stalls(deliveries: [Delivery], play_start: Ticks) -> List<Stall> {
       }
     }
 
+    // What's needed before a stall was there in time.
     invariant every count, stall in found {
       every at in 0..by_need.size {
         one = deliveries[by_need[at]]
