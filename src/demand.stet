@@ -34,6 +34,7 @@ pub fn steps(deliveries: [Delivery], play_start: Ticks) -> List<Step> {
   require play_start >= 0, deliveries.all(one => one.needed >= 0)
   claim result.first()?.at == 0 and result.last()?.missing_assets == 0
   claim every index in 1..result.size { result[index - 1].at < result[index].at }
+  claim every step in result { 0 <= step.missing_bytes <= step.needed_bytes }
   claim every index, step in result {
     every now: Ticks {
       if is_in_force(result, index, now) { is_true_at(step, deliveries, play_start, now) }
@@ -86,6 +87,7 @@ pub fn steps(deliveries: [Delivery], play_start: Ticks) -> List<Step> {
   prove is_true_at(step, deliveries, play_start, i128.max_value())
 
   found.push(step)
+  prove every one in found { is_true_at(one, deliveries, play_start, one.at) }
   found
 }
 

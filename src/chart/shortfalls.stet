@@ -50,6 +50,17 @@ fn gaps_by_column(frame: Frame, steps: [Step]) -> List<Gap?> {
     if gap is some(shaded) { shaded.bottom - shaded.top >= 4 }
   }
 
+  // Where several steps share a column, its shading takes in the missing bytes of each.
+  claim every x, gap in result {
+    every index, step in steps {
+      if is_short_in(frame, steps, index, x) and 0 <= step.missing_bytes <= step.needed_bytes {
+        gap is some(shaded)
+          and shaded.top <= frame.y(step.needed_bytes)
+          and shaded.bottom >= frame.y(step.needed_bytes - step.missing_bytes)
+      }
+    }
+  }
+
   var gaps: List<Gap?> = List.filled(width, none)
   for index, step in steps {
     if step.missing_assets == 0 { continue }
