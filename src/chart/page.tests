@@ -71,6 +71,15 @@ test "late assets are named, and others aren't" {
     == ["The head start is set by b", "1 stall with no loading screen, 6 ms in all"]
 }
 
+test "a label on the plot moves with the loading screen" {
+  expect paths(chart(pair, screen_ms: 2), "callouts") == ["M352 30v5"]
+}
+
+test "the heading names the asset that sets the head start, wherever it's read" {
+  picture = chart("a,1,0,0 b,9,0,1 c,1,0,50")
+  expect words(groups(picture, "heading"))[2] == "The head start is set by b"
+}
+
 test "a short list keeps the asset that sets the head start, and the longest stall" {
   picture = chart("a,1,0,0 b,50,0,1 c,9,0,2 d,2,0,3", most_names: 2)
   expect between(groups(picture, "late"), "<title>", "<") == ["b", "d"]
@@ -97,6 +106,12 @@ test "drives stand side by side, on the same axes" {
     == ["Head start 0 ms", "Head start 6 ms"]
   grids = between(picture, "<g class='grid'", "</g>")
   expect grids[0] == grids[1]
+}
+
+test "each drive is plotted at its own speed, and the slowest fits" {
+  // At 2,500 B/s the assets arrive at 9 and 15 ms.
+  expect bars(chart(pair, [2500, 1000]), "bottleneck")
+    == ["blue 0..154", "green 154..165", "blue 0..385", "green 385..396"]
 }
 
 test "a need far in the future doesn't squash the loading" {

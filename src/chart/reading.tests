@@ -20,10 +20,10 @@ pub fn paths(picture: Str, group: Str) -> List<Text> {
   between(groups(picture, group), " d='", "'")
 }
 
-data Bar { color: svg.Color, left: Int, right: Int }
+pub data Bar { color: svg.Color, left: Int, right: Int }
 
-fn rectangles(picture: Str, group: Str) -> List<Bar> {
-  between(groups(picture, group), "<path d='M", "/>").map(bar => {
+pub fn rectangles(contents: Str) -> List<Bar> {
+  between(contents, "<path d='M", "/>").map(bar => {
     color = svg.Color.all.first_where(one => bar.contains(one.hex)) else panic("it has a color")
     left = bar.cut(' ').0.to_int() else panic("it has an x")
     width = between(bar, "h", "v")[0].to_int() else panic("it has a width")
@@ -33,13 +33,13 @@ fn rectangles(picture: Str, group: Str) -> List<Bar> {
 
 // Describes each of a group's rectangles by its color and its left and right edges.
 pub fn bars(picture: Str, group: Str) -> List<Text> {
-  rectangles(picture, group).map(bar => "{bar.color.name} {bar.left}..{bar.right}")
+  rectangles(groups(picture, group)).map(bar => "{bar.color.name} {bar.left}..{bar.right}")
 }
 
 // Returns a strip's color in each column, as far as it goes.
 pub fn colors_by_column(picture: Str, strip: Str) -> List<svg.Color> {
   var colors = List<svg.Color>()
-  for bar in rectangles(picture, strip) {
+  for bar in rectangles(groups(picture, strip)) {
     expect bar.left == colors.size < bar.right
     colors.grow_to(bar.right, bar.color)
   }
