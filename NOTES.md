@@ -20,6 +20,7 @@
    other bytes have been.
 6. Every moment of loading has exactly one bottleneck.
 7. No asset's name can break the chart or the terminal.
+8. No list or option that's accepted makes the arithmetic overflow.
 
 ## Other rules
 - An asset that arrives just as it's needed is on time, and one that just fills the buffer fits.
@@ -32,6 +33,12 @@
 - Units ignore case, so `Mb` means megabytes too. A fraction of a byte, as in `1.1KiB`, is dropped.
 - Sizes and times may be zero, and names may repeat. A control character in a name is shown as �.
 - Assets that are needed at the same moment make one stall, named for the last to arrive.
+- If several assets tie for a stall or for the head start, the one that's read first is named.
+- A bottleneck is found for each asset's turn, which runs from when the asset before it begins
+  unpacking until it does itself. As much of that as it would take with an unlimited buffer goes to
+  the drive, if the unpacker would then have had to wait for the read, and otherwise to unpacking.
+  The rest goes to the buffer, and comes last, so amber can come later than the drive's wait for
+  room. The last asset's unpacking goes to unpacking.
 - A panel that can't name every late asset prefers the one that sets the head start, then the longest
   stalls, and then the latest assets. It says how many it left out.
 - The smallest shortfall or stall is still drawn large enough to see. A column of pixels with several

@@ -54,15 +54,41 @@ asset when it's fully read. When that finishes, the asset is delivered and its r
 
 ## What's proved, and what's tested
 Proved, for every run that returns:
-- With the head start no asset is late, and with any shorter one an asset is.
-- An asset is delivered only after all of it is read and then unpacked, in the order given.
-- A read starts only when the asset fits beside those still in the buffer, and neither the drive nor
-  the unpacker waits longer than it has to.
-- The assets that are picked out as too large are exactly those larger than the buffer.
-- The bottleneck stretches start at zero, with no gaps or overlaps.
+- **The head start.** With it no asset is late, and with any shorter one an asset is. The asset that
+  sets it is the one that would be latest without it.
+- **Delivery.** An asset's bytes are delivered only after all of it is read and then unpacked, in
+  the order given.
+- **The buffer.** A read starts only when the asset fits beside those still in the buffer, and
+  neither the drive nor the unpacker waits longer than it has to.
+- **Assets that are too large.** Those picked out are exactly the ones larger than the buffer, in
+  read order and with any repeats. A list that has one is never run.
+- **Bottlenecks.** The stretches run from zero to the last delivery, with no gaps or overlaps. Each
+  moment gets the bottleneck that the rule in NOTES.md gives it. In all, the buffer is blamed for
+  just the time that an unlimited one would save, and neither stage for longer than it works.
+- **Stalls.** Play stalls just when it reaches an asset that's missing, and until that arrives. With
+  the head start there are none. With less, the loading screen and the stalls add up to it, once the
+  total is rounded up.
+- **Late assets.** Each is found once, with its lateness rounded up, and no other is.
+- **Shortfalls.** At every moment, the bytes that are needed, and the assets and bytes that are
+  missing, are what a count of the assets gives. A column of the plot is picked for shading just
+  when a shortfall falls in it, and its shading takes in the missing bytes and is at least 4 pixels
+  deep. That takes the scales as given: turning times and bytes into pixels is only tested.
+- **Names.** A name that's been read has no control character, line break or direction mark, and
+  nothing that XML forbids.
 
-Only tested:
-- Reading the list and the options, making names safe, and all that's printed or drawn.
-- Stalls and shortfalls, against models that step through time, and which asset sets the head start.
-- Which bottleneck a stretch gets, and that the stretches end at the last delivery.
-- That the largest numbers don't overflow. If one did, the program would stop, and not misreport.
+It's also proved that finding the deliveries, the head start, the bottlenecks and the stalls can't
+overflow or panic, for any list, speed, buffer and loading screen that's accepted.
+
+The proofs stop at those figures. The rest is only tested, mostly on lists that are drawn at every
+scale, with odd speeds and fractions of a millisecond:
+- Reading the numbers in the list and the options, and printing the summary. The whole command is
+  compared with a model in exact arithmetic, which also checks the stall that's listed for each
+  asset.
+- All that's drawn. The staircases, the shading, the strips and the late assets' bars are read back
+  from the SVG, and compared with their true positions on its axes. The labels on the plot, the
+  layout and panels side by side have only worked examples.
+- That names are escaped and the chart is well-formed XML, and that every asset that's too large is
+  then printed.
+- That listing the late assets, adding up shortfalls, printing and drawing don't overflow, with the
+  numbers at their limits. That's also checked at run time, so the program would stop, and not
+  misreport.
