@@ -87,8 +87,8 @@ scale, with odd speeds and fractions of a millisecond:
 - All that's drawn. The staircases, the shading, the strips and the late assets' bars are read back
   from the SVG, and compared with their true positions on its axes. The labels on the plot, the
   layout and panels side by side have only worked examples.
-- That names are escaped and the chart is well-formed XML, and that every asset that's too large is
-  then printed.
+- That a name keeps its other characters and is escaped, that the chart is well-formed XML, and that
+  every asset that's too large is then printed.
 - That listing the late assets, adding up shortfalls, printing and drawing don't overflow, with the
   numbers at their limits. That's also checked at run time, so the program would stop, and not
   misreport.

@@ -1,6 +1,6 @@
 // These tests run the real main on a simulated machine.
-import xml
 import server/scenarios { CommandResult, read_file, run_command, start_command, write_file }
+import ./chart/strict_xml
 import ./model
 import ./samples { Trial, written_ms }
 
@@ -156,19 +156,9 @@ fn name_of(pieces: [NamePiece]) -> Text {
 
 // Fails unless the chart is well-formed XML with only the elements that it's drawn with.
 fn tooltips(picture: Str) -> List<Text> {
-  var titles = List<Text>(), is_in_title = false
-  for event in xml.read_all(picture, xml.Limits {}) {
-    match event {
-      :open(tag) => {
-        expect ["svg", "title", "g", "path", "text"].has(tag.name)
-        is_in_title = tag.name == "title"
-        if is_in_title { titles.push("") }
-      }
-      :text(text) => if is_in_title { titles[titles.size - 1].add(text) }
-      :close => is_in_title = false
-    }
-  }
-
+  elements = strict_xml.elements(picture)
+  expect elements.all(one => one.name is "svg" | "title" | "g" | "path" | "text")
+  var titles = elements.filter(one => one.name == "title").map(one => one.text)
   titles.split_off(1)  // The first is the chart's own title.
 }
 
