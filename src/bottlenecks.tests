@@ -14,6 +14,18 @@ test "the buffer is to blame when it keeps reading and unpacking from overlappin
   expect blame("a,10,8,0 b,10,8,0", 19) == [(:drive, 20), (:buffer, 28), (:unpacking, 36)]
 }
 
+test "a drive that's waiting for room isn't to blame" {
+  // It stands still from 100 to 190 ms, and from 290 to 380.
+  expect blame("a,100,90,0 b,100,90,0 c,100,90,0", 100) == [
+    (:drive, 100),
+    (:buffer, 190),
+    (:drive, 290),
+    (:buffer, 380),
+    (:drive, 480),
+    (:unpacking, 570),
+  ]
+}
+
 test "a buffer that's full of assets waiting for the unpacker isn't to blame" {
   expect blame("a,1,9,0 b,1,9,0 c,1,9,0 d,1,9,0", 2) == [(:drive, 1), (:unpacking, 37)]
 }
