@@ -20,6 +20,21 @@ spec fn is_blamed(found: [Stretch], from: Int, to: Int, bottleneck: Bottleneck) 
   }
 }
 
+// None of the time between `from` and `to` has this bottleneck.
+spec fn is_spared(found: [Stretch], from: Int, to: Int, bottleneck: Bottleneck) -> Bool {
+  every stretch in found {
+    if max(stretch.from, from) < min(stretch.to, to) { stretch.bottleneck != bottleneck }
+  }
+}
+
+// Neither stage is blamed while it stands idle between the asset before and this one.
+spec fn spares_idle_stages(found: [Stretch], passages: [Passage], at: Int) -> Bool {
+  passage = passages.get(at) else return false
+  previous = passages.get(at - 1) else pipeline.idle
+  is_spared(found, previous.read_end, passage.read_start, :drive)
+    and is_spared(found, previous.delivered, passage.unpack_start, :unpacking)
+}
+
 // An asset's turn runs from when the one before it begins unpacking until it does itself. As much
 // of that as it would take with an unlimited buffer goes to the drive, if the unpacker would then
 // have had to wait for the read, and otherwise to unpacking. The rest goes to the buffer.
@@ -51,6 +66,12 @@ pub fn stretches(passages: [Passage]) -> List<Stretch> {
   claim every at in 0..passages.size { is_turn_blamed(result, passages, at) }
   claim if passages.last() is some(last) {
     is_blamed(result, last.unpack_start, last.delivered, :unpacking)
+  }
+
+  // A stage is only blamed while it's working.
+  claim every at in 0..passages.size { spares_idle_stages(result, passages, at) }
+  claim if passages.last() is some(last) {
+    is_spared(result, last.read_end, last.delivered, :drive)
   }
 
   // The buffer is blamed for just the time that it costs, and no stage for longer than it works.

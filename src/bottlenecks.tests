@@ -56,3 +56,21 @@ test "the buffer is blamed for just the time that an unlimited one would save" (
   expect tight.filter(one => one.bottleneck is :buffer).sum(one => one.to - one.from) == saved
   expect roomy.all(one => one.bottleneck is not :buffer)
 }
+
+test "a stage is only blamed while it works, and the buffer while one is idle" (level: Level) {
+  passages = pipeline.run(level.assets(), slow_drive, level.buffer())
+  for stretch in stretches(passages) {
+    var now = stretch.from
+    while now < stretch.to {
+      is_reading = passages.any(one => one.read_start <= now < one.read_end)
+      is_unpacking = passages.any(one => one.unpack_start <= now < one.delivered)
+      expect match stretch.bottleneck {
+        :drive => is_reading
+        :unpacking => is_unpacking
+        :buffer => not (is_reading and is_unpacking)
+      }
+
+      now += slow_drive.ticks_per_ms()
+    }
+  }
+}
