@@ -18,7 +18,7 @@
 4. Every asset that's too large for the buffer is named, and no other.
 5. A shortfall is shaded just when play needs an asset that hasn't been delivered, however many
    other bytes have been.
-6. Every moment of loading has exactly one bottleneck.
+6. Every moment of loading has exactly one bottleneck, and it's never a stage that's standing idle.
 7. No asset's name can break the chart or the terminal.
 8. No list or option that's accepted makes the arithmetic overflow.
 
@@ -37,8 +37,9 @@
 - A bottleneck is found for each asset's turn, which runs from when the asset before it begins
   unpacking until it does itself. As much of that as it would take with an unlimited buffer goes to
   the drive, if the unpacker would then have had to wait for the read, and otherwise to unpacking.
-  The rest goes to the buffer, and comes last, so amber can come later than the drive's wait for
-  room. The last asset's unpacking goes to unpacking.
+  That share comes as soon as its stage is working, and the rest goes to the buffer. So amber is
+  where the drive waits for room, or the unpacker for a read that such a wait put off. The last
+  asset's unpacking goes to unpacking.
 - A panel that can't name every late asset prefers the one that sets the head start, then the longest
   stalls, and then the latest assets. It says how many it left out.
 - The smallest shortfall or stall is still drawn large enough to see. A column of pixels with several

@@ -64,7 +64,7 @@ Proved, for every run that returns:
   read order and with any repeats. A list that has one is never run.
 - **Bottlenecks.** The stretches run from zero to the last delivery, with no gaps or overlaps. Each
   moment gets the bottleneck that the rule in NOTES.md gives it. In all, the buffer is blamed for
-  just the time that an unlimited one would save, and neither stage for longer than it works.
+  just the time that an unlimited one would save. Neither stage is blamed while it stands idle.
 - **Stalls.** Play stalls just when it reaches an asset that's missing, and until that arrives. With
   the head start there are none. With less, the loading screen and the stalls add up to it, once the
   total is rounded up.

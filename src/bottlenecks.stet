@@ -37,17 +37,20 @@ spec fn spares_idle_stages(found: [Stretch], passages: [Passage], at: Int) -> Bo
 
 // An asset's turn runs from when the one before it begins unpacking until it does itself. As much
 // of that as it would take with an unlimited buffer goes to the drive, if the unpacker would then
-// have had to wait for the read, and otherwise to unpacking. The rest goes to the buffer.
+// have had to wait for the read, and otherwise to unpacking. That share comes as soon as its stage
+// is working, and the rest goes to the buffer.
 spec fn is_turn_blamed(found: [Stretch], passages: [Passage], at: Int) -> Bool {
   passage = passages.get(at) else return false
   start = passages.get(at - 1)?.unpack_start else 0
   roomy = with_unlimited_buffer(passages, at)
   roomy_previous = with_unlimited_buffer(passages, at - 1)
-  roomy_end = start + roomy.unpack_start - roomy_previous.unpack_start
   stage: Bottleneck = if roomy.read_end > roomy_previous.delivered { :drive } else { :unpacking }
-  start <= roomy_end <= passage.unpack_start
-    and is_blamed(found, start, roomy_end, stage)
-    and is_blamed(found, roomy_end, passage.unpack_start, :buffer)
+  share_start = if stage is :drive { max(start, passage.read_start) } else { start }
+  share_end = share_start + roomy.unpack_start - roomy_previous.unpack_start
+  share_start <= share_end <= passage.unpack_start
+    and is_blamed(found, start, share_start, :buffer)
+    and is_blamed(found, share_start, share_end, stage)
+    and is_blamed(found, share_end, passage.unpack_start, :buffer)
 }
 
 spec fn time_blamed(found: [Stretch], bottleneck: Bottleneck) -> Int {
@@ -87,6 +90,8 @@ pub fn stretches(passages: [Passage]) -> List<Stretch> {
     invariant end_of(found) == previous.unpack_start
     invariant every done in 0..at { is_turn_blamed(found, passages, done) }
     invariant every done in 0..at { passages[done].unpack_start <= previous.unpack_start }
+    invariant every done in 0..at { spares_idle_stages(found, passages, done) }
+    invariant is_spared(found, previous.read_end, previous.unpack_start, :drive)
 
     // The unpacker is behind an unlimited buffer's by just what the buffer has been blamed for.
     invariant {
@@ -107,8 +112,15 @@ pub fn stretches(passages: [Passage]) -> List<Stretch> {
     buffer_cost = min(unpacker_wait, unpaid_wait)
     unpaid_wait -= buffer_cost
 
-    slower_stage: Bottleneck = if unpacker_wait > buffer_cost { :drive } else { :unpacking }
-    extend(edit found, passage.unpack_start - buffer_cost, slower_stage)
+    share = passage.unpack_start - previous.unpack_start - buffer_cost
+    if unpacker_wait > buffer_cost {
+      reading_from = max(passage.read_start, previous.unpack_start)
+      extend(edit found, reading_from, :buffer)
+      extend(edit found, reading_from + share, :drive)
+    } else {
+      extend(edit found, previous.unpack_start + share, :unpacking)
+    }
+
     extend(edit found, passage.unpack_start, :buffer)
     previous = passage
   }

@@ -11,7 +11,8 @@ test "unpacking that's hidden behind the next read isn't a bottleneck" {
 }
 
 test "the buffer is to blame when it keeps reading and unpacking from overlapping" {
-  expect blame("a,10,8,0 b,10,8,0", 19) == [(:drive, 20), (:buffer, 28), (:unpacking, 36)]
+  expect blame("a,10,8,0 b,10,8,0", 19)
+    == [(:drive, 10), (:buffer, 18), (:drive, 28), (:unpacking, 36)]
 }
 
 test "a drive that's waiting for room isn't to blame" {

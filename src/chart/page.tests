@@ -27,9 +27,10 @@ test "delivery and demand are running totals" {
 
 test "each stretch has its bottleneck's color" {
   picture = chart("a,10,8,0 b,10,8,0", buffer: 19)
-  expect bars(picture, "bottleneck") == ["blue 0..220", "amber 220..308", "green 308..396"]
+  expect bars(picture, "bottleneck")
+    == ["blue 0..110", "amber 110..198", "blue 198..308", "green 308..396"]
   expect between(groups(picture, "delivery"), "stroke='", "'")
-    == [svg.Color.blue, :amber, :green, :idle].map(color => "{color.hex}")
+    == [svg.Color.blue, :amber, :blue, :green, :idle].map(color => "{color.hex}")
 }
 
 test "stretches that are thinner than a pixel show the commonest bottleneck" {
