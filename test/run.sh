@@ -28,5 +28,8 @@ expect_text err 'menu is too large'
 expect_exit 2 "$PROGRAM" missing -d 100MB/s -b 10MB
 expect_text err 'no such file or folder'
 
+expect_exit 2 "$PROGRAM" - -d 100MB/s -b 10MB -o level.csv < level.csv
+expect_text level.csv 'menu,10MB,20,0'
+
 expect_exit 0 "$PROGRAM" --help
 expect_text out usage
