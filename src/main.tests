@@ -88,6 +88,15 @@ test "a chart that can't be saved is reported, and never replaces the list" with
   })
 }
 
+test "the list survives, however it's given and whatever fails" with scenarios {
+  list = each("level.csv", "./level.csv", "-")
+  out = each("level.csv", "./level.csv")
+  with_tool(() => simulate(() => {
+    expect run_command("{list} -d 1GB/s -b 1GB -o {out}", input: level).exit_code != 0
+    expect read_file("level.csv") == level
+  }))
+}
+
 test "a loading screen as long as the head start leaves nothing late" with scenarios {
   with_tool(() => {
     command = "- -d 100MB/s -b 80MB -o c.svg --loading-screen"
