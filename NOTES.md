@@ -45,4 +45,5 @@
 - The smallest shortfall or stall is still drawn large enough to see. A column of pixels with several
   bottlenecks takes the color of the one that has most of it.
 - The time axis ends at about twice the longest load or loading screen, if play goes on past that.
-- `--out` may not name the list itself.
+- `--out` may not name the list itself. For a list on standard input, that's any file that holds
+  exactly the same text.

@@ -41,8 +41,13 @@ const exit_output_lost: u8 = 3
 
 fn main() -> u8 {
   options = cli.read<Options>("loadchart") catch e { return cli.report(e) }
-  list = read_list(options.list.path()) catch e { return complain(exit_bad_input, "{e}") }
-  if is_same_file(options.list.path(), options.out?.path()) {
+  text = read_list(options.list.path()) catch e { return complain(exit_bad_input, "{e}") }
+  list = assets.parse(text) catch e { return complain(exit_bad_input, "{e}") }
+  is_at_risk = would_replace_list(options, text) catch e {
+    return complain(exit_output_lost, "{e}")
+  }
+
+  if is_at_risk {
     return complain(exit_bad_input, "--out would overwrite the list of assets")
   }
 
@@ -62,14 +67,17 @@ fn main() -> u8 {
 }
 
 // Reads standard input if there's no path.
-fn read_list(path: Path?) -> List<Asset> {
-  text = io.reader_or_stdin(path).read_all().into_text() else fail assets.ListError.not_utf8
-  assets.parse(text)
+fn read_list(path: Path?) -> Text {
+  io.reader_or_stdin(path).read_all().into_text() else fail assets.ListError.not_utf8
 }
 
-// If `out` can't even be looked at, saving to it will say why.
-fn is_same_file(list: Path?, out: Path?) -> Bool {
-  list is some(input) and out is some(output) and (io.is_same_file(input, output) catch _ { false })
+fn would_replace_list(options: Options, list: Str) -> Bool {
+  out = options.out?.path() else return false
+  if options.list.path() is some(input) { return io.is_same_file(input, out) }
+
+  // A pipe doesn't say which file it was filled from, so that's known by what it holds.
+  found = io.stat(out) else return false
+  found.kind is :file and found.size == list.size and io.read(out) == list.bytes
 }
 
 fn write_results(options: Options, setup: Setup, outcomes: [Outcome]) {

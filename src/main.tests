@@ -88,6 +88,7 @@ test "a chart that can't be saved is reported, and never replaces the list" with
   })
 }
 
+// Nothing should be written here, so stet notes that no write was interrupted.
 test "the list survives, however it's given and whatever fails" with scenarios {
   list = each("level.csv", "./level.csv", "-")
   out = each("level.csv", "./level.csv")
@@ -95,6 +96,14 @@ test "the list survives, however it's given and whatever fails" with scenarios {
     expect run_command("{list} -d 1GB/s -b 1GB -o {out}", input: level).exit_code != 0
     expect read_file("level.csv") == level
   }))
+}
+
+test "a list on standard input doesn't keep another file from being replaced" with scenarios {
+  with_tool(() => {
+    write_file("c.svg", "x".repeat(each(0, level.size)))
+    expect run_command("- -d 1GB/s -b 1GB -o c.svg", input: level).exit_code == 0
+    expect read_file("c.svg") == run_command("level.csv -d 1GB/s -b 1GB").stdout
+  })
 }
 
 test "a loading screen as long as the head start leaves nothing late" with scenarios {
