@@ -22,6 +22,10 @@ printf 'name,size,unpack_ms,needed_ms\nmenu,10MB,20,0\n' > level.csv
 expect_exit 0 "$PROGRAM" level.csv -d 100MB/s -b 10MB
 expect_text out '120 ms'
 
+mv out chart.svg
+expect_exit 0 "$PROGRAM" level.csv -d 100MB/s -b 10MB -o /dev/stdout
+cmp out chart.svg
+
 expect_exit 1 "$PROGRAM" level.csv -d 100MB/s -b 9MB
 expect_text err 'menu is too large'
 
