@@ -22,9 +22,14 @@ printf 'name,size,unpack_ms,needed_ms\nmenu,10MB,20,0\n' > level.csv
 expect_exit 0 "$PROGRAM" level.csv -d 100MB/s -b 10MB
 expect_text out '120 ms'
 
+# By whatever name the chart is sent to standard output, nothing else goes with it.
 mv out chart.svg
-expect_exit 0 "$PROGRAM" level.csv -d 100MB/s -b 10MB -o /dev/stdout
-cmp out chart.svg
+ln -s /dev/stdout link
+for name in /dev/stdout /dev/fd/1 link; do
+  expect_exit 0 "$PROGRAM" level.csv -d 100MB/s -b 10MB -o "$name"
+  cmp out chart.svg
+  "$PROGRAM" level.csv -d 100MB/s -b 10MB -o "$name" | cmp - chart.svg
+done
 
 expect_exit 1 "$PROGRAM" level.csv -d 100MB/s -b 9MB
 expect_text err 'menu is too large'
