@@ -47,3 +47,4 @@
 - The time axis ends at about twice the longest load or loading screen, if play goes on past that.
 - `--out` may not name the list itself. For a list on standard input, that's any file that holds
   exactly the same text.
+- If `--out` leads to standard output, as `/dev/stdout` does, the summary is left out.

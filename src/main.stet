@@ -83,7 +83,11 @@ fn would_replace_list(options: Options, list: Str) -> Bool {
 fn write_results(options: Options, setup: Setup, outcomes: [Outcome]) {
   out = options.out?.path()
   io.save_or_print(out, add => add(page.draw(setup, outcomes, options.names)))
-  if out is not none { io.with_stdout(add => add(report.summary(setup, outcomes))) }
+
+  // The summary would spoil a chart that went to the same place.
+  if out is some(file) and not io.is_same_file(file, "/dev/stdout") {
+    io.with_stdout(add => add(report.summary(setup, outcomes)))
+  }
 }
 
 fn name_too_large(too_large: [Asset], buffer: ByteCount) -> u8 {
