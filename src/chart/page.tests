@@ -100,6 +100,12 @@ test "a long name keeps its end, and is whole in its tooltip" {
   expect row.contains("<title>{name}</title>")
 }
 
+test "a long name in wide letters stops short of its figures" {
+  // Each of these letters is drawn 12 pixels wide, and the figures take the last 100 of 440.
+  row = groups(chart("{"Ш".repeat(60)},1,0,0"), "late")
+  expect words(row)[0].char_count() * 12 <= 340
+}
+
 test "drives stand side by side, on the same axes" {
   picture = chart(pair, [5000, 1000])
   expect between(picture, "<g class='panel' transform='translate(", ")") == ["104 156", "644 156"]
