@@ -83,6 +83,7 @@ pub fn tooltip(words: Str) -> Html { "<title>{words}</title>\n" }
 pub fn Font.width_of(self, words: Str) -> Int {
   var percent = 0
   for char in words.chars {
+    if unicode.char_width(char) == 0 { continue }
     percent += percent_of_font_size(char) + if @is_bold { 5 } else { 0 }
   }
 
@@ -91,15 +92,20 @@ pub fn Font.width_of(self, words: Str) -> Int {
 
 fn percent_of_font_size(char: Char) -> Int {
   match char {
-    'm' | 'w' | 'M' | 'W' | '@' | '%' | '…' => 95
-    'f' | 'i' | 'j' | 'l' | 'r' | 't' | ' ' | '.' | ',' | '/' => 32
-    'A'..='Z' => 74
-    else => 57 * unicode.char_width(char)
+    'f' | 'i' | 'j' | 'l' | 'r' | 't' | ' ' | '.' | ',' | '/' | '·' => 34
+    'm' | 'w' | 'M' | 'W' | '%' | 'æ' | 'œ' => 95
+    'π' | 'ψ' | 'ω' | 'м' | 'ф' | 'ш' | 'щ' | 'ы' | 'ю' | 'љ' | 'њ' => 95
+    'A'..='Z' | '&' => 78
+    '!'..='~' if char != '@' => 59
+    _ if unicode.char_width(char) == 2 => if unicode.is_letter(char) { 110 } else { 125 }
+    _ if unicode.is_letter(char) and not unicode.is_upper(char) => 68
+    else => 110
   }
 }
 
 // Drops the start of a name that's too wide, since paths differ most at their ends.
 pub fn Font.shorten(self, name: Str, width: Int) -> Text {
+  if @width_of(name) <= width { return name }
   too_wide = (unicode.display_width(name) + 1).partition_point(columns => {
     @width_of(unicode.truncate_start(name, columns)) <= width
   })
