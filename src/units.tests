@@ -12,6 +12,7 @@ expect ms_text(Milliseconds.units(1_500_000)) == "1.5 ms"
 expect WrittenSize.read("12.5MB")?.bytes == 12_500_000
 expect WrittenSize.read("64 MiB")?.bytes == 67_108_864
 expect WrittenSpeed.read("100MB/s")?.bytes_per_second == 100_000_000
+expect WrittenSpeed.read("100MB/S")?.bytes_per_second == 100_000_000
 expect WrittenSpeed.read("100MB")?.bytes_per_second == 100_000_000
 
 test "what isn't a speed is refused" {
