@@ -15,6 +15,16 @@ expect WrittenSpeed.read("100MB/s")?.bytes_per_second == 100_000_000
 expect WrittenSpeed.read("100MB/S")?.bytes_per_second == 100_000_000
 expect WrittenSpeed.read("100MB")?.bytes_per_second == 100_000_000
 
+test "every unit has its value, in either case" {
+  (power, prefix) = each((1, "k"), (2, "m"), (3, "g"), (4, "t"))
+  (base, ending) = each((1000, ""), (1000, "b"), (1024, "i"), (1024, "ib"))
+  size = "3{in_each_case(prefix)}{in_each_case(ending)}"
+  expect WrittenSize.read(size)?.bytes == 3 * base.pow(power)
+  expect WrittenSpeed.read("{size}{in_each_case("/s")}")?.bytes_per_second == 3 * base.pow(power)
+}
+
+fn in_each_case(text: Str) -> Text { each(text.lower_ascii(), text.upper_ascii()) }
+
 test "what isn't a speed is refused" {
   expect WrittenSpeed.read(each("", "0", "0MB/s", "-5MB/s", "fast", "1e30")) is none
 }
