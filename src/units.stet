@@ -18,7 +18,8 @@ pub WrittenSize is FromText {
   misfit = "must be a size, such as 4096, 12.5MB or 64MiB"
 
   fn read(text: Str) -> WrittenSize? {
-    WrittenSize { bytes: try settings.SizeBase.decimal.parse_size(text) }
+    // In lower case, `parse_size` would refuse a bare m.
+    WrittenSize { bytes: try settings.SizeBase.decimal.parse_size(text.upper_ascii()) }
   }
 }
 
@@ -33,7 +34,7 @@ pub WrittenSpeed is FromText {
   misfit = "must be a speed above zero, such as 100MB/s"
 
   fn read(text: Str) -> WrittenSpeed? {
-    size = try WrittenSize.read(text.trim_suffix("/s"))
+    size = try WrittenSize.read(text.lower_ascii().trim_suffix("/s"))
     WrittenSpeed { bytes_per_second: try BytesPerSecond.of(size.bytes) }
   }
 }
