@@ -236,6 +236,12 @@ test "a wrong option is refused by name" with scenarios {
   })
 }
 
+test "the help gives the least value that --names takes" with scenarios {
+  with_tool(() => {
+    expect run_command("--help").stdout.contains("in each panel (at least 1) (16 by default)")
+  })
+}
+
 test "a reader that goes away ends the tool with 141" with scenarios {
   with_tool(() => {
     process = start_command("level.csv -d 1GB/s -b 1GB")
