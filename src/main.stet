@@ -24,7 +24,7 @@ data Options {
 }
 
 type Speeds = List<WrittenSpeed> where it.size > 0
-type NameCount = Size where it >= 1
+type NameCount = Int where it >= 1
 
 Options is cli.Cli {
   list as "ASSETS",

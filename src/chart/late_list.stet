@@ -12,7 +12,7 @@ const row_height = 24
 pub data Selection { worst: List<LateAsset>, left_out: Int }
 
 // Prefers the asset that sets the head start, then the longest stalls, and then the latest assets.
-pub fn select(outcome: Outcome, most: Size) -> Selection {
+pub fn select(outcome: Outcome, most: Int) -> Selection {
   var worst = outcome.late_assets()
   worst.sort_by(late => (outcome.deciding_asset != late.asset, -late.stall_ms, -late.late_ms))
   late_count = worst.size

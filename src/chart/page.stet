@@ -23,7 +23,7 @@ const strips_top = plot_top + frame.height + 44
 const list_top = strips_top + strips.height + 8
 
 // Each panel names at most `most_names` late assets.
-pub fn draw(setup: Setup, outcomes: [Outcome], most_names: Size) -> Text {
+pub fn draw(setup: Setup, outcomes: [Outcome], most_names: Int) -> Text {
   end_ms = outcomes.map(frame.end_ms).max_by(ms => ms) else panic("there's at least one drive")
   var parts: List<Html> = [
     svg.text(margin, 40, title, Font { size: 22, is_bold: true }),
