@@ -12,8 +12,7 @@ fn expect_staircase(chart: Drawn, group: Str, rises: [(F64, Int)]) {
   }
 }
 
-test "each staircase is within half a pixel of its running total" (seed: u64) {
-  chart = reading.drawn(samples.varied(seed))
+fn expect_staircases(chart: Drawn) {
   outcome = chart.outcome
   expect chart.x(outcome.last_delivery()) <= 440.0 + slack
   expect_staircase(
@@ -26,5 +25,18 @@ test "each staircase is within half a pixel of its running total" (seed: u64) {
   for (group, start) in [("demand", outcome.play_start), ("shifted-demand", head_start)] {
     rises = outcome.deliveries.map(one => (chart.x(start) + chart.x(one.needed), Int(one.size)))
     expect_staircase(chart, group, rises)
+  }
+}
+
+test "each staircase is within half a pixel of its running total" (seed: u64) {
+  expect_staircases(reading.drawn(samples.varied(seed)))
+}
+
+test "so it is for drives side by side, on the same axes" (seed: u64, slowdowns: [u8; 3]) {
+  trial = samples.varied(seed)
+  charts = reading.panels(trial, slowdowns.map(factor => trial.speed.ceil_div(Int(factor) + 1)))
+  for chart in charts {
+    expect_staircases(chart)
+    expect chart.last_ms == charts[0].last_ms and chart.top_bytes == charts[0].top_bytes
   }
 }

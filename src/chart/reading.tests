@@ -70,15 +70,23 @@ pub fn levels_by_column(outlines: [Text]) -> List<List<Int>> {
   columns
 }
 
-// A chart of one drive, with the scales that a reader would take from its axes' labels.
+// One drive's panel, with the scales that a reader would take from its axes' labels.
 pub data Drawn { outcome: Outcome, picture: Text, last_ms: F64, top_bytes: F64 }
 
-pub fn drawn(trial: Trial) -> Drawn {
+pub fn drawn(trial: Trial) -> Drawn { panels(trial, [trial.speed])[0] }
+
+pub fn panels(trial: Trial, speeds: [Int]) -> List<Drawn> {
   list = assets.parse(trial.csv()) catch _ { panic("a trial's rows are valid") }
   loading_screen = Milliseconds.units(trial.screen)
   setup = Setup { assets: list, buffer: trial.buffer, loading_screen }
-  outcome = setup.run_on(Drive { speed: trial.speed })
-  picture = page.draw(setup, [outcome], 16)
+  outcomes = speeds.map(speed => setup.run_on(Drive { speed }))
+  picture = page.draw(setup, outcomes, 16)
+  pieces = picture.split_text("<g class='panel'").list()
+  expect pieces.size == speeds.size + 1
+  List.filled_by(speeds.size, at => with_scales(outcomes[at], pieces[at + 1]))
+}
+
+fn with_scales(outcome: Outcome, picture: Str) -> Drawn {
   labels = words(groups(picture, "grid"))
   last_ms = value_of(labels[labels.size - 1])
   top_bytes = value_of(labels.last_where(label => label.ends_with("B")) else panic("it has bytes"))
