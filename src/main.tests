@@ -11,6 +11,8 @@ const level = """
   boss,30MB,50.5,650
   """
 
+const harbor: [u8] = embed "../examples/harbor.csv"
+
 fn with_tool(scene: fn()) {
   scenarios.run(main, autostart: false, files: [("level.csv", level)], scene)
 }
@@ -103,6 +105,24 @@ test "a list on standard input doesn't keep another file from being replaced" wi
     write_file("c.svg", "x".repeat(each(0, level.size)))
     expect run_command("- -d 1GB/s -b 1GB -o c.svg", input: level).exit_code == 0
     expect read_file("c.svg") == run_command("level.csv -d 1GB/s -b 1GB").stdout
+  })
+}
+
+test "an earlier chart is replaced whole, or not at all" with scenarios {
+  with_tool(() => {
+    write_file("c.svg", "an earlier chart")
+    scenarios.check_all_or_nothing("level.csv -d 1GB/s -b 1GB -o c.svg")
+  })
+}
+
+test "the README's example gives the figures that it shows" with scenarios {
+  with_tool(() => {
+    run = run_command("- -d 80MB/s -d 150MB/s -d 500MB/s -b 192MB -o c.svg", input: harbor)
+    expect run.stdout.lines()[3..6] == [
+      "80 MB/s     5,230 ms       7  ocean simulation",
+      "150 MB/s    1,824 ms       3  ocean simulation",
+      "500 MB/s      716 ms       1  docks terrain",
+    ]
   })
 }
 
