@@ -10,6 +10,8 @@
 - **What is an unpacking cost?** We take it to be a time for the whole asset, on a single unpacker.
 - **Packed or unpacked bytes?** An asset has one size, which the drive, the buffer and the chart all
   count.
+- **Should `Mb` and `Gb` mean bits?** Units ignore case, so we read `6Gb/s` as 6 GB/s, and print it
+  that way. Someone who meant bits gets a drive that's eight times too fast. We could refuse them.
 
 ## Rules that must always hold
 1. With the reported head start, no asset is late. With a millisecond less, one is.
@@ -21,6 +23,7 @@
 6. Every moment of loading has exactly one bottleneck, and it's never a stage that's standing idle.
 7. No asset's name can break the chart or the terminal.
 8. No list or option that's accepted makes the arithmetic overflow.
+9. The chart never replaces the list.
 
 ## Other rules
 - An asset that arrives just as it's needed is on time, and one that just fills the buffer fits.
@@ -30,7 +33,7 @@
 - If an asset is too large, no chart is made.
 - Times may have six decimal places. A list is refused if it's empty, or if its total bytes or total
   nanoseconds of unpacking don't fit in 64 bits.
-- Units ignore case, so `Mb` means megabytes too. A fraction of a byte, as in `1.1KiB`, is dropped.
+- Units ignore case. A fraction of a byte, as in `1.1KiB`, is dropped.
 - Sizes and times may be zero, and names may repeat. A control character in a name is shown as �.
 - Assets that are needed at the same moment make one stall, named for the last to arrive.
 - If several assets tie for a stall or for the head start, the one that's read first is named.
@@ -45,6 +48,5 @@
 - The smallest shortfall or stall is still drawn large enough to see. A column of pixels with several
   bottlenecks takes the color of the one that has most of it.
 - The time axis ends at about twice the longest load or loading screen, if play goes on past that.
-- `--out` may not name the list itself. For a list on standard input, that's any file that holds
-  exactly the same text.
+- If the list comes on standard input, `--out` may not name a file that holds exactly the same text.
 - If `--out` leads to standard output, as `/dev/stdout` does, the summary is left out.

@@ -25,10 +25,11 @@ That saves the chart and prints this, followed by every late asset on each drive
 | `-o`, `--out FILE` | Save the SVG and print the summary. Without it, the SVG is printed. |
 
 It exits with 1 if assets are too large for the buffer, and names each. It exits with 2 for a wrong
-option or list, and with 3 if the output can't be written.
+option or list, and with 3 if the output can't be written. A closed pipe ends it with 141.
 
 ## The list
-It's a CSV file in read order, or `-` for standard input. Other columns are ignored.
+It's a CSV file in read order, or `-` for standard input. Other columns are ignored, but no two
+columns may have the same name.
 
     name,size,unpack_ms,needed_ms
     shaders,18MB,260,0
@@ -84,9 +85,12 @@ scale, with odd speeds and fractions of a millisecond:
 - Reading the numbers in the list and the options, and printing the summary. The whole command is
   compared with a model in exact arithmetic, which also checks the stall that's listed for each
   asset.
-- All that's drawn. The staircases, the shading, the strips and the late assets' bars are read back
-  from the SVG, and compared with their true positions on its axes. The labels on the plot, the
-  layout and panels side by side have only worked examples.
+- All that's drawn. The staircases, the shading, the strips, the late assets' bars and the lines
+  from their labels are read back from the SVG, and compared with their true positions on its axes.
+  So are the staircases of panels side by side. The room that's left for a name is compared with a
+  browser's widths for the Latin, Greek and Russian alphabets. The rest of the layout has only
+  worked examples.
+- That a chart is saved whole or not at all, and never over the list.
 - That a name keeps its other characters and is escaped, that the chart is well-formed XML, and that
   every asset that's too large is then printed.
 - That listing the late assets, adding up shortfalls, printing and drawing don't overflow, with the
