@@ -86,7 +86,8 @@ pub fn stretches(passages: [Passage]) -> List<Stretch> {
   // `unpaid_wait` is how long the drive has waited for room without yet delaying a delivery.
   var found = List<Stretch>(), previous = pipeline.idle, unpaid_wait: Ticks = 0
   for at, passage in passages {
-    invariant previous == (passages.get(at - 1) else pipeline.idle) and unpaid_wait >= 0
+    invariant previous == (passages.get(at - 1) else pipeline.idle)
+    invariant 0 <= unpaid_wait <= previous.read_end
     invariant end_of(found) == previous.unpack_start
     invariant every done in 0..at { is_turn_blamed(found, passages, done) }
     invariant every done in 0..at { passages[done].unpack_start <= previous.unpack_start }
