@@ -256,6 +256,45 @@ test "a wrong option is refused by name" with scenarios {
   })
 }
 
+const header = "name,size,unpack_ms,needed_ms\n"
+const bits = "looks like bits, but bytes are wanted, as in MB or MiB"
+
+test "a speed or a size in bits is refused, and makes no chart" with scenarios {
+  with_tool(() => {
+    list = header + "terrain,100MB,0,0\n"
+    expect run_command("- -d 750MB/s -d 6Gb/s -b 1GB -o c.svg", input: list)
+      == refusal(2, "--drive: {bits} (see --help)")
+    expect run_command("- -d 100MB/s -b 1GB -o c.svg", input: list + "music,8 Mib,0,500\n")
+      == refusal(2, "size: {bits}, on line 3")
+    expect read_file("c.svg") is none
+  })
+}
+
+test "other spellings of a unit mean bytes" with scenarios {
+  list = header + "terrain,100mb,0,0\nmusic,50000kB,0,1200\n"
+  summary = """
+    2 assets, 150 MB in all, through a buffer of 1 GiB
+
+    drive     head start  stalls  set by
+    100 MB/s    1,000 ms       1  terrain
+    200 MB/s      500 ms       1  terrain
+
+    Late at 100 MB/s with no loading screen:
+    needed at   late by     stall  asset
+         0 ms  1,000 ms  1,000 ms  terrain
+     1,200 ms    300 ms         -  music
+
+    Late at 200 MB/s with no loading screen:
+    needed at  late by   stall  asset
+         0 ms   500 ms  500 ms  terrain
+
+    """
+  with_tool(() => {
+    expect run_command("- -d 100mb/s -d 200MB/S -b 1gib -o c.svg", input: list)
+      == CommandResult { stdout: summary }
+  })
+}
+
 test "the help gives the least value that --names takes" with scenarios {
   with_tool(() => {
     expect run_command("--help").stdout.contains("in each panel (at least 1) (16 by default)")
