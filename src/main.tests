@@ -295,6 +295,39 @@ test "other spellings of a unit mean bytes" with scenarios {
   })
 }
 
+// Runs the tool with this amount in one place, and amounts that always work in the others.
+fn run_with_amount(place: Str, amount: Str) -> CommandResult {
+  size = if place == "size" { amount } else { "1" }
+  drive = if place == "--drive" { amount } else { "1" }
+  buffer = if place == "--buffer" { amount } else { "{Int.max_value()}" }
+  run_command("- -d '{drive}' -b '{buffer}'", input: header + "a,{size},0,0")
+}
+
+test "in every place and mix of cases, a unit is bytes or is refused as bits" with scenarios {
+  (power, prefix) = each((0, ""), (1, "k"), (2, "m"), (3, "g"), (4, "t"), (5, "p"))
+  (base, infix) = if power == 0 { (1, "") } else { each((1000, ""), (1024, "i"), (1024, "I")) }
+  first = each(prefix.lower_ascii(), prefix.upper_ascii())
+  last = each("", "b", "B")
+  (place, rate) =
+    each(("size", ""), ("--buffer", ""), ("--drive", ""), ("--drive", "/s"), ("--drive", "/S"))
+
+  // An exponent's E is no part of the unit.
+  amount = "{each("3", "3. ", "0.3E1")}{first}{infix}{last}{rate}"
+  with_tool(() => {
+    expected = if first == prefix or last != "b" {
+      plain = run_with_amount(place, "{3 * base.pow(power)}")
+      expect plain.exit_code == 0
+      plain
+    } else if place == "size" {
+      refusal(2, "size: {bits}, on line 2")
+    } else {
+      refusal(2, "{place}: {bits} (see --help)")
+    }
+
+    expect run_with_amount(place, amount) == expected
+  })
+}
+
 test "the help gives the least value that --names takes" with scenarios {
   with_tool(() => {
     expect run_command("--help").stdout.contains("in each panel (at least 1) (16 by default)")
