@@ -10,8 +10,6 @@
 - **What is an unpacking cost?** We take it to be a time for the whole asset, on a single unpacker.
 - **Packed or unpacked bytes?** An asset has one size, which the drive, the buffer and the chart all
   count.
-- **Should `Mb` and `Gb` mean bits?** Units ignore case, so we read `6Gb/s` as 6 GB/s, and print it
-  that way. Someone who meant bits gets a drive that's eight times too fast. We could refuse them.
 
 ## Rules that must always hold
 1. With the reported head start, no asset is late. With a millisecond less, one is.
@@ -24,6 +22,7 @@
 7. No asset's name can break the chart or the terminal.
 8. No list or option that's accepted makes the arithmetic overflow.
 9. The chart never replaces the list.
+10. A unit with a capital first and a small `b` last never gives a chart.
 
 ## Other rules
 - An asset that arrives just as it's needed is on time, and one that just fills the buffer fits.
@@ -33,7 +32,7 @@
 - If an asset is too large, no chart is made.
 - Times may have six decimal places. A list is refused if it's empty, or if its total bytes or total
   nanoseconds of unpacking don't fit in 64 bits.
-- Units ignore case. A fraction of a byte, as in `1.1KiB`, is dropped.
+- A fraction of a byte, as in `1.1KiB`, is dropped.
 - Sizes and times may be zero, and names may repeat. A control character in a name is shown as �.
 - Assets that are needed at the same moment make one stall, named for the last to arrive.
 - If several assets tie for a stall or for the head start, the one that's read first is named.

@@ -38,6 +38,10 @@ columns may have the same name.
 `size` is in bytes, or has a unit such as MB (1,000,000) or MiB (1,048,576). `unpack_ms` is how long
 the asset takes to unpack, and `needed_ms` is when it's first needed, from the start of play.
 
+Sizes, speeds and the buffer are all in bytes. A unit that begins with a capital letter and ends in a
+small `b`, such as `Kb`, `Gb` or `Mib`, looks like bits and is refused. Otherwise case is ignored, so
+`mb`, `gib` and `MB/S` mean bytes. `mb` can't be told from bits, so divide a figure in bits by 8.
+
 The drive reads one asset at a time, once the buffer has room for all of it. One unpacker takes each
 asset when it's fully read. When that finishes, the asset is delivered and its room is free.
 

@@ -7,35 +7,50 @@ pub type BytesPerSecond = Int where it >= 1
 // With six places, a value's `units` are nanoseconds.
 pub type Milliseconds = Decimal(6) where it >= 0, "can't be negative"
 
+// Sizes and speeds are only read from this, so neither can be given in bits.
+type ByteText = Text
+  where not looks_like_bits(it), "looks like bits, but bytes are wanted, as in MB or MiB"
+
+const letters = ascii_set_where(byte => byte.is_letter())
+
+// The unit is the letters after the number, so that of 1E3b is just b.
+fn looks_like_bits(text: Str) -> Bool {
+  amount = without_per_second(text)
+  number = amount.trim_end_chars(letters)
+  not number.is_empty() and amount.bytes[number.size..] is ['A'..='Z', .., 'b']
+}
+
+fn without_per_second(text: Str) -> Str { text.strip_suffix("/S") else text.trim_suffix("/s") }
+
+fn parse_bytes(text: Str) -> ByteCount? {
+  // In lower case, `parse_size` would refuse a bare m.
+  settings.SizeBase.decimal.parse_size(text.upper_ascii())
+}
+
 // A size as it's written, such as 4096, 12.5MB or 64MiB.
 pub data WrittenSize { bytes: ByteCount }
 
-pub WrittenSize is Shown {
-  fn text(self) -> Text { size_text(@bytes) }
-}
+pub WrittenSize is StandIn {
+  rejection = "must be a size, such as 4096, 12.5MB or 64MiB"
 
-pub WrittenSize is FromText {
-  misfit = "must be a size, such as 4096, 12.5MB or 64MiB"
+  fn stand_in(self) -> ByteText { size_text(@bytes) }
 
-  fn read(text: Str) -> WrittenSize? {
-    // In lower case, `parse_size` would refuse a bare m.
-    WrittenSize { bytes: try settings.SizeBase.decimal.parse_size(text.upper_ascii()) }
+  fn from_stand_in(take text: ByteText) -> WrittenSize? {
+    WrittenSize { bytes: try parse_bytes(text) }
   }
 }
 
 // A speed as it's written, such as 100MB/s. The "/s" may be left out.
 pub data WrittenSpeed { bytes_per_second: BytesPerSecond }
 
-pub WrittenSpeed is Shown {
-  fn text(self) -> Text { speed_text(@bytes_per_second) }
-}
+pub WrittenSpeed is StandIn {
+  rejection = "must be a speed above zero, such as 100MB/s"
 
-pub WrittenSpeed is FromText {
-  misfit = "must be a speed above zero, such as 100MB/s"
+  fn stand_in(self) -> ByteText { speed_text(@bytes_per_second) }
 
-  fn read(text: Str) -> WrittenSpeed? {
-    size = try WrittenSize.read(text.lower_ascii().trim_suffix("/s"))
-    WrittenSpeed { bytes_per_second: try BytesPerSecond.of(size.bytes) }
+  fn from_stand_in(take text: ByteText) -> WrittenSpeed? {
+    bytes = try parse_bytes(without_per_second(text))
+    WrittenSpeed { bytes_per_second: try BytesPerSecond.of(bytes) }
   }
 }
 
