@@ -328,6 +328,76 @@ test "in every place and mix of cases, a unit is bytes or is refused as bits" wi
   })
 }
 
+test "a time may have an exponent" with scenarios {
+  list = header + "terrain,100MB,1e3,1.5E+03\nmusic,10MB,2.5e1,1e-999999999\n"
+  summary = """
+    2 assets, 110 MB in all, through a buffer of 1 GB
+
+    drive     head start  stalls  set by
+    100 MB/s    2,025 ms       1  music
+
+    Late at 100 MB/s with a loading screen of 250 ms:
+    needed at   late by     stall  asset
+         0 ms  1,775 ms  1,775 ms  music
+     1,500 ms    250 ms         -  terrain
+
+    """
+  with_tool(() => {
+    expect run_command("- -d 100MB/s -b 1GB -l 2.5e2 -o c.svg", input: list)
+      == CommandResult { stdout: summary }
+  })
+}
+
+test "a time may have any number of decimal places" with scenarios {
+  list = """
+    name,size,unpack_ms,needed_ms
+    hud,2MB,0.30000000000000004,16.666666666666668
+    sky,2MB,0.7000000000000001,33.333333333333336
+    """
+  summary = """
+    2 assets, 4 MB in all, through a buffer of 64 MB
+
+    drive     head start  stalls  set by
+    100 MB/s        8 ms       2  sky
+
+    Late at 100 MB/s with no loading screen:
+       needed at  late by  stall  asset
+    16.666667 ms     4 ms   4 ms  hud
+    33.333333 ms     8 ms   4 ms  sky
+
+    """
+  with_tool(() => {
+    expect run_command("- -d 100MB/s -b 64MB -o c.svg", input: list)
+      == CommandResult { stdout: summary }
+  })
+}
+
+test "the rounded time is the one that decides what's late" with scenarios {
+  list = header + "a,0,5.00000049999999999999,5\nb,0,0.0000005,5\nc,0,0,5.0000005\n"
+  summary = """
+    3 assets, 0 B in all, through a buffer of 64 MB
+
+    drive     head start  stalls  set by
+    100 MB/s        1 ms       1  b
+
+    Late at 100 MB/s with no loading screen:
+    needed at  late by  stall  asset
+         5 ms     1 ms   1 ms  b
+
+    """
+  with_tool(() => {
+    expect run_command("- -d 100MB/s -b 64MB -o c.svg", input: list)
+      == CommandResult { stdout: summary }
+  })
+}
+
+test "a time below zero is refused, even if it would round to zero" with scenarios {
+  with_tool(() => {
+    expect run_command("- -d 100MB/s -b 1GB", input: header + "terrain,100MB,-0.0000001,0\n")
+      == refusal(2, "unpack_ms: can't be negative, on line 2")
+  })
+}
+
 test "the help gives the least value that --names takes" with scenarios {
   with_tool(() => {
     expect run_command("--help").stdout.contains("in each panel (at least 1) (16 by default)")
