@@ -398,6 +398,17 @@ test "a time below zero is refused, even if it would round to zero" with scenari
   })
 }
 
+const too_long = "can't be over 9223372036854.775807 ms"
+
+test "a time that's too long is told the limit" with scenarios {
+  with_tool(() => {
+    expect run_command("level.csv -d 100MB/s -b 1GB -l 999999999999999")
+      == refusal(2, "--loading-screen {too_long} (see --help)")
+    expect run_command("- -d 100MB/s -b 1GB", input: header + "terrain,100MB,0,1e999999999\n")
+      == refusal(2, "needed_ms: {too_long}, on line 2")
+  })
+}
+
 test "the help gives the least value that --names takes" with scenarios {
   with_tool(() => {
     expect run_command("--help").stdout.contains("in each panel (at least 1) (16 by default)")
