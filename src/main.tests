@@ -3,6 +3,7 @@ import server/scenarios { CommandResult, read_file, run_command, start_command, 
 import ./chart/strict_xml
 import ./model
 import ./samples { Trial, written_ms }
+import ./spellings { Meaning }
 
 const level = """
   name,size,unpack_ms,needed_ms
@@ -407,6 +408,65 @@ test "a time that's too long is told the limit" with scenarios {
     expect run_command("- -d 100MB/s -b 1GB", input: header + "terrain,100MB,0,1e999999999\n")
       == refusal(2, "needed_ms: {too_long}, on line 2")
   })
+}
+
+// The list's one asset takes so long to read that it's always late, so its time is printed.
+fn run_with_time(place: Str, time: Str) -> CommandResult {
+  unpack = if place == "unpack_ms" { time } else { "0" }
+  needed = if place == "needed_ms" { time } else { "0" }
+  screen = if place == "--loading-screen" { time } else { "0" }
+  list = header + "a,1TB,{unpack},{needed}"
+  run_command("- -d 1 -b 1TB '--loading-screen={screen}' -o c.svg", input: list)
+}
+
+fn expect_read_as(time: Str, meaning: Meaning) {
+  with_tool(() => match meaning {
+    :nanoseconds(nanoseconds) => {
+      shown = "{written_ms(nanoseconds).without_trailing_zeros().with_commas()} ms"
+      screen = if nanoseconds == 0 { "no loading screen" } else { "a loading screen of {shown}" }
+      expect run_with_time("--loading-screen", time).stdout.contains(" with {screen}:\n")
+      expect run_with_time("needed_ms", time).stdout.lines()[7].trim().starts_with(shown)
+
+      // An unpacking time is never printed by itself.
+      expect assets.parse(header + "a,0,{time},0")[0].unpack.units == nanoseconds
+    }
+    :negative => expect_time_refused(time, "can't be negative", joint: ": ")
+    :too_long => expect_time_refused(time, too_long)
+  })
+}
+
+// `joint` comes between the option's name and the reason.
+fn expect_time_refused(time: Str, reason: Str, joint: Str = " ") {
+  for column in ["unpack_ms", "needed_ms"] {
+    expect run_with_time(column, time) == refusal(2, "{column}: {reason}, on line 2")
+  }
+
+  expect run_with_time("--loading-screen", time)
+    == refusal(2, "--loading-screen{joint}{reason} (see --help)")
+}
+
+test "a time in any spelling is rounded, or refused for its own reason" (seed: u64) with scenarios {
+  spelling = spellings.varied(seed)
+  expect_read_as(spelling.text, spelling.meaning)
+}
+
+test "a time at an edge, or with a huge exponent, gets its exact answer" with scenarios {
+  huge = each("999999999", "9223372036854775807", "9".repeat(40))
+  expect_read_as("1e{huge}", :too_long)
+  expect_read_as("1.5e-{huge}", :nanoseconds(0))
+  expect_read_as("-0.0e{huge}", :nanoseconds(0))
+  expect_read_as("-1e{huge}", :negative)
+  expect_read_as("-1e-{huge}", :negative)
+  expect_read_as("-0.0", :nanoseconds(0))
+  expect_read_as("5e-7", :nanoseconds(1))
+  expect_read_as("9e-8", :nanoseconds(0))
+  expect_read_as("9223372036854.77580749", :nanoseconds(Int.max_value()))
+  expect_read_as("9223372036854.7758075", :too_long)
+}
+
+test "a time that isn't a number is told so" with scenarios {
+  time = each("", "nan", "inf", "-inf", ".", "-", "e3", "1e", "1e+", "1e1.5", "1.2.3", "5ms", "１")
+  with_tool(() => expect_time_refused(time, "must be a number, such as 16.5 or 1e3"))
 }
 
 test "the help gives the least value that --names takes" with scenarios {
