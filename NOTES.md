@@ -23,15 +23,18 @@
 8. No list or option that's accepted makes the arithmetic overflow.
 9. The chart never replaces the list.
 10. A unit with a capital first and a small `b` last never gives a chart.
+11. A time that's accepted is read to within half a nanosecond of what was written, however it's
+    spelled.
 
 ## Other rules
 - An asset that arrives just as it's needed is on time, and one that just fills the buffer fits.
 - The drive has a steady speed and no seek time. Loading starts when the loading screen does.
-- Times are exact until they're reported, and each is then rounded up to a millisecond. So the stalls
-  that are listed can add up to a little more than their total.
+- Once times are read, all that's worked out from them is exact until it's reported, and is then
+  rounded up to a millisecond. So the stalls that are listed can add up to a little more than their
+  total.
 - If an asset is too large, no chart is made.
-- Times may have six decimal places. A list is refused if it's empty, or if its total bytes or total
-  nanoseconds of unpacking don't fit in 64 bits.
+- A list is refused if it's empty, or if its total bytes or total nanoseconds of unpacking don't fit
+  in 64 bits.
 - A fraction of a byte, as in `1.1KiB`, is dropped.
 - Sizes and times may be zero, and names may repeat. A control character in a name is shown as �.
 - Assets that are needed at the same moment make one stall, named for the last to arrive.

@@ -42,6 +42,12 @@ Sizes, speeds and the buffer are all in bytes. A unit that begins with a capital
 small `b`, such as `Kb`, `Gb` or `Mib`, looks like bits and is refused. Otherwise case is ignored, so
 `mb`, `gib` and `MB/S` mean bytes. `mb` can't be told from bits, so divide a figure in bits by 8.
 
+A time, in either column or in `--loading-screen`, may have any number of decimal places and an
+exponent, as in `16.666666666666668` or `1.5E+03`. It's rounded as it's written to the nearest
+nanosecond (six places), with a half going up. From then on the rounded value is the time, for every
+rule and in all that's printed. A time is refused if it's below zero, however slightly, or if it's
+over 9223372036854.775807 ms once it's rounded.
+
 The drive reads one asset at a time, once the buffer has room for all of it. One unpacker takes each
 asset when it's fully read. When that finishes, the asset is delivered and its room is free.
 

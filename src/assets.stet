@@ -1,6 +1,6 @@
 // The list of assets, and how it's read from CSV.
 import csv
-import ./units { ByteCount, Milliseconds, WrittenSize }
+import ./units { ByteCount, Milliseconds, WrittenSize, WrittenTime }
 
 pub data Asset {
   name: Text,
@@ -11,7 +11,7 @@ pub data Asset {
 
 type Name = Text where not it.is_blank(), "can't be blank"
 
-data Row { name: Name, size: WrittenSize, unpack_ms: Milliseconds, needed_ms: Milliseconds }
+data Row { name: Name, size: WrittenSize, unpack_ms: WrittenTime, needed_ms: WrittenTime }
 Row is csv.Csv
 
 pub table ListError | message: LogLine {
@@ -54,12 +54,13 @@ pub fn parse(text: Str) -> List<Asset> {
   while reader.next() {
     row = reader.decode<Row>(csv.RecordOptions { trim_cells: true })
     total_size = total_size.checked_add(row.size.bytes) else fail ListError.too_many_bytes
-    total_unpack = total_unpack.checked_add(row.unpack_ms.units) else fail ListError.too_much_time
+    total_unpack =
+      total_unpack.checked_add(row.unpack_ms.ms.units) else fail ListError.too_much_time
     assets.push(Asset {
       name: printable(row.name),
       size: row.size.bytes,
-      unpack: row.unpack_ms,
-      needed: row.needed_ms,
+      unpack: row.unpack_ms.ms,
+      needed: row.needed_ms.ms,
     })
   }
 

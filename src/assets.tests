@@ -19,8 +19,7 @@ test "a mistake is reported with its place" {
   expect complaint("a,1,0,0\nb,big,0,0")
     == "size: must be a size, such as 4096, 12.5MB or 64MiB, on line 3"
   expect complaint("a,1,-1,0") == "unpack_ms: can't be negative, on line 2"
-  expect complaint("a,1,0,0.0000001")
-    == "needed_ms: must be a number with at most 6 decimal places, on line 2"
+  expect complaint("a,1,0,soon") == "needed_ms: must be a number, such as 16.5 or 1e3, on line 2"
   expect complaint(" ,1,0,0") == "name: can't be blank, on line 2"
   expect complaint("a,1,0") == "a row has a different number of cells than the header, on line 2"
 }

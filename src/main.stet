@@ -7,7 +7,7 @@ import ./chart/page
 import ./outcome { Outcome, Setup }
 import ./report
 import ./ticks { Drive }
-import ./units { ByteCount, Milliseconds, WrittenSize, WrittenSpeed, size_text }
+import ./units { ByteCount, WrittenSize, WrittenSpeed, WrittenTime, size_text }
 
 // Charts the bytes delivered against the bytes that a game needs, and finds the shortest loading
 // screen that keeps play from stalling.
@@ -16,11 +16,11 @@ import ./units { ByteCount, Milliseconds, WrittenSize, WrittenSpeed, size_text }
 // unpack_ms (how long unpacking takes) and needed_ms (when play first needs the asset).
 data Options {
   list: cli.FileOrDash,
-  drives: Speeds,                 // a drive's speed, such as 100MB/s; repeat it to compare
-  buffer: WrittenSize,            // the buffer's size, such as 64MB
-  loading_screen: Milliseconds?,  // show the stalls that a loading screen this long leaves
-  names: NameCount = 16,          // how many late assets to name in each panel
-  out: cli.File?,                 // save the SVG here, and print a summary in its place
+  drives: Speeds,                // a drive's speed, such as 100MB/s; repeat it to compare
+  buffer: WrittenSize,           // the buffer's size, such as 64MB
+  loading_screen: WrittenTime?,  // show the stalls that a loading screen this long leaves
+  names: NameCount = 16,         // how many late assets to name in each panel
+  out: cli.File?,                // save the SVG here, and print a summary in its place
 }
 
 type Speeds = List<WrittenSpeed> where it.size > 0
@@ -54,7 +54,7 @@ fn main() -> u8 {
   setup = Setup {
     assets: list,
     buffer: options.buffer.bytes,
-    loading_screen: options.loading_screen else 0,
+    loading_screen: options.loading_screen?.ms else 0,
   }
 
   too_large = assets.too_large(setup.assets, setup.buffer)

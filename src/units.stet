@@ -1,11 +1,12 @@
 // The quantities that the user writes: sizes, speeds and times.
 import settings
+import ./numeral { Numeral }
 
 pub type ByteCount = Int where it >= 0
 pub type BytesPerSecond = Int where it >= 1
 
 // With six places, a value's `units` are nanoseconds.
-pub type Milliseconds = Decimal(6) where it >= 0, "can't be negative"
+pub type Milliseconds = Decimal(6) where it >= 0
 
 // Sizes and speeds are only read from this, so neither can be given in bits.
 type ByteText = Text
@@ -51,6 +52,21 @@ pub WrittenSpeed is StandIn {
   fn from_stand_in(take text: ByteText) -> WrittenSpeed? {
     bytes = try parse_bytes(without_per_second(text))
     WrittenSpeed { bytes_per_second: try BytesPerSecond.of(bytes) }
+  }
+}
+
+// A time as it's written, such as 16.5 or 1e3, rounded to a nanosecond.
+pub data WrittenTime { ms: Milliseconds }
+
+type TimeNumeral = Numeral where not it.is_negative(), "can't be negative"
+
+pub WrittenTime is StandIn {
+  rejection = "can't be over 9223372036854.775807 ms"
+
+  fn stand_in(self) -> TimeNumeral { Numeral.read("{@ms}") else panic("a time is a number") }
+
+  fn from_stand_in(take number: TimeNumeral) -> WrittenTime? {
+    WrittenTime { ms: Milliseconds.units(try number.millionths()) }
   }
 }
 
