@@ -84,6 +84,9 @@ Proved, for every run that returns:
   missing, are what a count of the assets gives. A column of the plot is picked for shading just
   when a shortfall falls in it, and its shading takes in the missing bytes and is at least 4 pixels
   deep. That takes the scales as given: turning times and bytes into pixels is only tested.
+- **Rounding a time.** Its digits and exponent give the nearest nanosecond, with a half going up, and
+  it's too long just when that's over the limit. Picking the sign, the digits and the exponent out of
+  the text is only tested.
 - **Names.** A name that's been read has no control character, line break or direction mark, and
   nothing that XML forbids.
 
@@ -94,7 +97,8 @@ The proofs stop at those figures. The rest is only tested, mostly on lists that 
 scale, with odd speeds and fractions of a millisecond:
 - Reading the numbers in the list and the options, and printing the summary. The whole command is
   compared with a model in exact arithmetic, which also checks the stall that's listed for each
-  asset.
+  asset. Times are drawn in every spelling and compared with exact arithmetic too, and every unit is
+  tried in every mix of cases, wherever one can be written.
 - All that's drawn. The staircases, the shading, the strips, the late assets' bars and the lines
   from their labels are read back from the SVG, and compared with their true positions on its axes.
   So are the staircases of panels side by side. The room that's left for a name is compared with a
