@@ -99,8 +99,6 @@ pub fn stalls(deliveries: [Delivery], play_start: Ticks) -> List<Stall> {
   var by_need = List.filled_by(deliveries.size, asset => asset)
   by_need.sort_by(asset => (deliveries[asset].needed, -deliveries[asset].delivered))
 
-  prove every asset in by_need { 0 <= asset < deliveries.size }
-
   // It has every asset, in order of need. Among those needed together, the last to arrive is first.
   prove every asset in 0..deliveries.size { by_need.has(asset) }
   prove every j in 0..by_need.size {
