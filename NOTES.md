@@ -1,15 +1,7 @@
 # Notes
 
 ## Open questions about the spec
-- **What does the buffer hold?** We take it to be a staging buffer between the drive and the
-  unpacker. An asset takes room for its whole size when its read starts, and gives it back when it's
-  delivered. If assets stayed until play needed them, some orders would fail with any head start,
-  however long, and the spec has no such case.
-- **Can unpacking begin before an asset is fully read?** We say no, which is why an asset has to fit
-  in the buffer. The drive does read later assets while an earlier one is unpacked.
-- **What is an unpacking cost?** We take it to be a time for the whole asset, on a single unpacker.
-- **Packed or unpacked bytes?** An asset has one size, which the drive, the buffer and the chart all
-  count.
+None.
 
 ## Rules that must always hold
 1. With the reported head start, no asset is late. With a millisecond less, one is.
@@ -21,18 +13,25 @@
 6. Every moment of loading has exactly one bottleneck, and it's never a stage that's standing idle.
 7. No asset's name can break the chart or the terminal.
 8. No list or option that's accepted makes the arithmetic overflow.
-9. The chart never replaces the list.
+9. The chart doesn't replace a list that's given by name, or that reaches standard input unchanged. A
+   list that's changed on its way there, as by `sort`, can't be recognized, so `--out` can replace
+   the file that it came from.
 10. A unit with a capital first and a small `b` last never gives a chart.
 11. A time that's accepted is read to within half a nanosecond of what was written, however it's
     spelled.
 
 ## Other rules
+- The buffer is for staging, between the drive and the unpacker. An asset takes room for its whole
+  size when its read starts, and leaves when it's delivered, whether or not play needs it yet.
+- Unpacking begins only after the whole read, and its cost is a time on one unpacker. The drive reads
+  later assets meanwhile.
+- An asset has one size, which the drive, the buffer and the chart all count.
 - An asset that arrives just as it's needed is on time, and one that just fills the buffer fits.
 - The drive has a steady speed and no seek time. Loading starts when the loading screen does.
 - Once times are read, all that's worked out from them is exact until it's reported, and is then
   rounded up to a millisecond. So the stalls that are listed can add up to a little more than their
   total.
-- If an asset is too large, no chart is made.
+- If an asset is too large, it's named and no chart is made.
 - A list is refused if it's empty, or if its total bytes or total nanoseconds of unpacking don't fit
   in 64 bits.
 - A fraction of a byte, as in `1.1KiB`, is dropped.

@@ -27,6 +27,10 @@ That saves the chart and prints this, followed by every late asset on each drive
 It exits with 1 if assets are too large for the buffer, and names each. It exits with 2 for a wrong
 option or list, and with 3 if the output can't be written. A closed pipe ends it with 141.
 
+An `--out` that would replace the list is refused, with one limit. A list that's changed on its way
+to standard input, as by `sort`, can't be recognized, so `--out` can replace the file that it came
+from.
+
 ## The list
 It's a CSV file in read order, or `-` for standard input. Other columns are ignored, but no two
 columns may have the same name.
@@ -104,7 +108,8 @@ scale, with odd speeds and fractions of a millisecond:
   So are the staircases of panels side by side. The room that's left for a name is compared with a
   browser's widths for the Latin, Greek and Russian alphabets. The rest of the layout has only
   worked examples.
-- That a chart is saved whole or not at all, and never over the list.
+- That a chart is saved whole or not at all, and not over a list that's given by name or that reaches
+  standard input unchanged.
 - That a name keeps its other characters and is escaped, that the chart is well-formed XML, and that
   every asset that's too large is then printed.
 - That listing the late assets, adding up shortfalls, printing and drawing don't overflow, with the
