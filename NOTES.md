@@ -13,8 +13,8 @@ None.
 6. Every moment of loading has exactly one bottleneck, and it's never a stage that's standing idle.
 7. No asset's name can break the chart or the terminal.
 8. No list or option that's accepted makes the arithmetic overflow.
-9. The chart doesn't replace a list that's given by name, or that reaches standard input unchanged. A
-   list that's changed on its way there, as by `sort`, can't be recognized, so `--out` can replace
+9. The chart doesn't replace a list that's given by name, or that reaches standard input unchanged.
+   A list that's changed on its way there, as by `sort`, can't be recognized, so `--out` can replace
    the file that it came from.
 10. A unit with a capital first and a small `b` last never gives a chart.
 11. A time that's accepted is read to within half a nanosecond of what was written, however it's
@@ -23,8 +23,8 @@ None.
 ## Other rules
 - The buffer is for staging, between the drive and the unpacker. An asset takes room for its whole
   size when its read starts, and leaves when it's delivered, whether or not play needs it yet.
-- Unpacking begins only after the whole read, and its cost is a time on one unpacker. The drive reads
-  later assets meanwhile.
+- Unpacking begins only after the whole read, and its cost is a time on one unpacker. The drive
+  reads later assets meanwhile.
 - An asset has one size, which the drive, the buffer and the chart all count.
 - An asset that arrives just as it's needed is on time, and one that just fills the buffer fits.
 - The drive has a steady speed and no seek time. Loading starts when the loading screen does.

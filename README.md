@@ -42,9 +42,9 @@ columns may have the same name.
 `size` is in bytes, or has a unit such as MB (1,000,000) or MiB (1,048,576). `unpack_ms` is how long
 the asset takes to unpack, and `needed_ms` is when it's first needed, from the start of play.
 
-Sizes, speeds and the buffer are all in bytes. A unit that begins with a capital letter and ends in a
-small `b`, such as `Kb`, `Gb` or `Mib`, looks like bits and is refused. Otherwise case is ignored, so
-`mb`, `gib` and `MB/S` mean bytes. `mb` can't be told from bits, so divide a figure in bits by 8.
+Sizes, speeds and the buffer are all in bytes. A unit that begins with a capital letter and ends in
+a small `b`, such as `Kb`, `Gb` or `Mib`, looks like bits and is refused. Otherwise case is ignored,
+so `mb`, `gib` and `MB/S` mean bytes. `mb` can't be told from bits, so divide a figure in bits by 8.
 
 A time, in either column or in `--loading-screen`, may have any number of decimal places and an
 exponent, as in `16.666666666666668` or `1.5E+03`. It's rounded as it's written to the nearest
@@ -88,9 +88,9 @@ Proved, for every run that returns:
   missing, are what a count of the assets gives. A column of the plot is picked for shading just
   when a shortfall falls in it, and its shading takes in the missing bytes and is at least 4 pixels
   deep. That takes the scales as given: turning times and bytes into pixels is only tested.
-- **Rounding a time.** Its digits and exponent give the nearest nanosecond, with a half going up, and
-  it's too long just when that's over the limit. Picking the sign, the digits and the exponent out of
-  the text is only tested.
+- **Rounding a time.** Its digits and exponent give the nearest nanosecond, with a half going up,
+  and it's too long just when that's over the limit. Picking the sign, the digits and the exponent
+  out of the text is only tested.
 - **Names.** A name that's been read has no control character, line break or direction mark, and
   nothing that XML forbids.
 
