@@ -1,7 +1,8 @@
 # Notes
 
 ## Open questions about the spec
-None.
+- The chart for `--reorder` has "a second, complete panel for it, below its first, which also gives
+  the floor". That's read as the second panel giving the floor. Should the first give it too?
 
 ## Rules that must always hold
 1. With the reported head start, no asset is late. With a millisecond less, one is.
@@ -13,12 +14,19 @@ None.
 6. Every moment of loading has exactly one bottleneck, and it's never a stage that's standing idle.
 7. No asset's name can break the chart or the terminal.
 8. No list or option that's accepted makes the arithmetic overflow.
-9. The chart doesn't replace a list that's given by name, or that reaches standard input unchanged.
-   A list that's changed on its way there, as by `sort`, can't be recognized, so `--out` can replace
-   the file that it came from.
+9. Neither the chart nor the saved list replaces a list that's given by name, or that reaches
+   standard input unchanged. A list that's changed on its way there, as by `sort`, can't be
+   recognized, so `--out` or `--reorder` can replace the file that it came from.
 10. A unit with a capital first and a small `b` last never gives a chart.
 11. A time that's accepted is read to within half a nanosecond of what was written, however it's
     spelled.
+12. The list that `--reorder` saves has every row exactly once, with the text of every cell, and
+    each row after all that it depends on.
+13. Run again with the same drives and buffer, the saved list gets the head starts that were
+    reported for its order, and none is longer than before.
+14. No order that keeps the dependencies has a head start below the floor.
+15. The list is saved whole or not at all, and never to the chart's file or standard output. A run
+    that exits with 1 or 2 writes neither file.
 
 ## Other rules
 - The buffer is for staging, between the drive and the unpacker. An asset takes room for its whole
@@ -49,5 +57,15 @@ None.
 - The smallest shortfall or stall is still drawn large enough to see. A column of pixels with several
   bottlenecks takes the color of the one that has most of it.
 - The time axis ends at about twice the longest load or loading screen, if play goes on past that.
-- If the list comes on standard input, `--out` may not name a file that holds exactly the same text.
+- If the list comes on standard input, neither `--out` nor `--reorder` may name a file that holds
+  exactly the same text.
 - If `--out` leads to standard output, as `/dev/stdout` does, the summary is left out.
+- In `after`, as in every other column, the spaces that are ignored are spaces and tabs. Names that
+  differ only in case, or in control characters that are all shown as �, are different names.
+- A name in `after` that's unknown is reported before any asset that's too large, as other mistakes
+  in the list are. Only the first is named.
+- The saved list has LF line ends, quotes only where they're needed, and no blank lines. It begins
+  with a byte-order mark if the list did.
+- The list is saved before the chart is made. If it can't be saved, there's no chart or summary. If
+  only the chart can't be written, the list stays saved.
+- Without `--out`, `--reorder` prints just the chart, so there's no table and no verdict.
