@@ -40,6 +40,13 @@ pub spec fn is_countable(assets: [Asset]) -> Bool {
   assets.sum(asset => asset.size) < 1 << 63 and assets.sum(asset => asset.unpack.units) < 1 << 63
 }
 
+// Finds a column whatever the case of its heading, and the spaces around it.
+pub fn row_reader(text: Str) -> csv.Reader {
+  var reader = csv.named_reader(text, ',')
+  reader.rename_columns(name => name.trim().lower_ascii())
+  reader
+}
+
 // Returns the assets in read order.
 pub fn parse(text: Str) -> List<Asset> {
   claim if succeeds { is_countable(result) }
@@ -47,9 +54,7 @@ pub fn parse(text: Str) -> List<Asset> {
     every asset in result { is_harmless(asset.name) }
   }
 
-  var reader = csv.named_reader(text, ',')
-  reader.rename_columns(name => name.trim().lower_ascii())
-
+  var reader = row_reader(text)
   var assets = List<Asset>(), total_size = 0, total_unpack = 0
   while reader.next() {
     row = reader.decode<Row>(csv.RecordOptions { trim_cells: true })
@@ -69,7 +74,7 @@ pub fn parse(text: Str) -> List<Asset> {
 }
 
 // Replaces the characters that a terminal would obey, or that XML forbids.
-fn printable(name: Str) -> Text {
+pub fn printable(name: Str) -> Text {
   claim is_harmless(result)
 
   var safe = ""
