@@ -1,6 +1,6 @@
 // A slow model of the rules, in numbers that can't overflow. It shares no code with the program.
 import big { Integer }
-import ./samples { Trial, written_ms }
+import ./samples { LinkedTrial, Trial, written_ms }
 
 // The figures are worded as in the summary, without commas or padding.
 pub data Prediction {
@@ -29,7 +29,7 @@ pub fn predict(trial: Trial) -> Prediction {
   var moments = trial.rows.map(row => row.needed).sorted()
   moments.dedup()
   for moment in moments {
-    together = List.filled_by(needed.size, at => at).filter(at => trial.rows[at].needed == moment)
+    together = positions(needed.size).filter(at => trial.rows[at].needed == moment)
     due = screen.add(time_of(trial, moment))
     reached = due.add(stalled)
     var resumed = reached, awaited = -1
@@ -87,6 +87,44 @@ fn delivery_times(trial: Trial) -> List<Integer> {
 
   delivered
 }
+
+// Passes each need back to what it depends on, until nothing changes.
+pub fn deadlines(linked: LinkedTrial) -> List<Int> {
+  var due = linked.trial.rows.map(row => row.needed), is_settled = false
+  while not is_settled {
+    is_settled = true
+    for row in 0..due.size {
+      for other in 0..due.size {
+        if linked.depends(row, other) and due[row] < due[other] {
+          due[other] = due[row]
+          is_settled = false
+        }
+      }
+    }
+  }
+
+  due
+}
+
+pub fn floor(linked: LinkedTrial) -> Text {
+  trial = linked.trial
+  due = deadlines(linked)
+  var largest = zero()
+  for deadline in due {
+    rows = positions(due.size).filter(at => due[at] <= deadline).map(at => trial.rows[at])
+    sizes = rows.map(row => row.size).sorted()
+    unpacks = rows.map(row => row.unpack).sorted()
+    for (bytes, unpacking) in [(sizes.sum(), unpacks[0]), (sizes[0], unpacks.sum())] {
+      reading = Integer.from_int(bytes).mul_int(1_000_000_000)
+      over = reading.add(time_of(trial, unpacking)).sub(time_of(trial, deadline))
+      if is_before(largest, over) { largest = over }
+    }
+  }
+
+  reported(trial, largest)
+}
+
+fn positions(count: Int) -> List<Int> { List.filled_by(count, at => at) }
 
 // A time is kept as its nanoseconds multiplied by the drive's speed.
 fn time_of(trial: Trial, nanoseconds: Int) -> Integer {

@@ -104,3 +104,34 @@ pub fn Trial.csv(self) -> Text {
 
   text
 }
+
+// A trial whose rows have numbers for names, which may repeat, and names to be read after.
+pub data LinkedTrial { trial: Trial, names: List<Int>, after: List<List<Int>> }
+
+pub fn Trial.with_links(self, seed: u64) -> LinkedTrial {
+  var rng = random.new(~seed)
+  name_count = 1 + rng.below(2 * @rows.size)
+  most_links = rng.below(4)
+  names = List.filled_by(@rows.size, _ => rng.below(name_count))
+  after = List.filled_by(@rows.size, row => {
+    List.filled_by(min(row, rng.below(most_links + 1)), _ => names[rng.below(row)])
+  })
+
+  LinkedTrial { trial: self, names, after }
+}
+
+pub fn LinkedTrial.depends(self, row: Int, on: Int) -> Bool {
+  on < row and @after[row].has(@names[on])
+}
+
+// The last column, which the program ignores, has the row's number.
+pub fn LinkedTrial.csv(self) -> Text {
+  var text = "name,size,unpack_ms,needed_ms,after,row\n"
+  for index, row in @trial.rows {
+    figures = "{row.size},{written_ms(row.unpack)},{written_ms(row.needed)}"
+    after = @after[index].map(name => "asset{name}").join(";")
+    text.add("asset{@names[index]},{figures},{after},{index}\n")
+  }
+
+  text
+}
