@@ -1,11 +1,15 @@
 // The command: it reads the arguments and the list, and writes the results.
 import cli
+import file_details
 import io
 import system
 import ./assets { Asset }
 import ./chart/page
+import ./dependencies { Links }
 import ./outcome { Outcome, Setup }
+import ./proposal { Proposal }
 import ./report
+import ./saved_list
 import ./ticks { Drive }
 import ./units { ByteCount, WrittenSize, WrittenSpeed, WrittenTime, size_text }
 
@@ -13,7 +17,8 @@ import ./units { ByteCount, WrittenSize, WrittenSpeed, WrittenTime, size_text }
 // screen that keeps play from stalling.
 //
 // ASSETS is a CSV file in read order, or - for standard input. Its columns are name, size,
-// unpack_ms (how long unpacking takes) and needed_ms (when play first needs the asset).
+// unpack_ms (how long unpacking takes) and needed_ms (when play first needs the asset). For
+// --reorder, a column called after may name the assets to be read first, separated by semicolons.
 data Options {
   list: cli.FileOrDash,
   drives: Speeds,                // a drive's speed, such as 100MB/s; repeat it to compare
@@ -21,6 +26,7 @@ data Options {
   loading_screen: WrittenTime?,  // show the stalls that a loading screen this long leaves
   names: NameCount = 16,         // how many late assets to name in each panel
   out: cli.File?,                // save the SVG here, and print a summary in its place
+  reorder: cli.File?,            // save the list here, in order of need if that's better
 }
 
 type Speeds = List<WrittenSpeed> where it.size > 0
@@ -32,7 +38,8 @@ Options is cli.Cli {
   buffer as "-b --buffer SIZE",
   loading_screen as "-l --loading-screen MS",
   names as "-n --names N",
-  out as "-o --out FILE"
+  out as "-o --out FILE",
+  reorder as "--reorder FILE"
 }
 
 const exit_too_large: u8 = 1
@@ -43,13 +50,9 @@ fn main() -> u8 {
   options = cli.read<Options>("loadchart") catch e { return cli.report(e) }
   text = read_list(options.list.path()) catch e { return complain(exit_bad_input, "{e}") }
   list = assets.parse(text) catch e { return complain(exit_bad_input, "{e}") }
-  is_at_risk = would_replace_list(options, text) catch e {
-    return complain(exit_output_lost, "{e}")
-  }
-
-  if is_at_risk {
-    return complain(exit_bad_input, "--out would overwrite the list of assets")
-  }
+  links = read_links(options, text) catch e { return complain(exit_bad_input, "{e}") }
+  clash = find_clash(options, text) catch e { return complain(exit_output_lost, "{e}") }
+  if clash is some(message) { return complain(exit_bad_input, message) }
 
   setup = Setup {
     assets: list,
@@ -61,7 +64,10 @@ fn main() -> u8 {
   if not too_large.is_empty() { return name_too_large(too_large, setup.buffer) }
 
   outcomes = options.drives.map(speed => setup.run_on(Drive { speed: speed.bytes_per_second }))
-  write_results(options, setup, outcomes) catch e { return complain(exit_output_lost, "{e}") }
+  proposed = links.map(rows => Proposal(setup, rows, outcomes))
+  write_results(options, text, setup, outcomes, proposed) catch e {
+    return complain(exit_output_lost, "{e}")
+  }
 
   0
 }
@@ -71,8 +77,42 @@ fn read_list(path: Path?) -> Text {
   io.reader_or_stdin(path).read_all().into_text() else fail assets.ListError.not_utf8
 }
 
-fn would_replace_list(options: Options, list: Str) -> Bool {
-  out = options.out?.path() else return false
+// Only --reorder looks at the dependencies.
+fn read_links(options: Options, list: Str) -> List<Links>? {
+  if options.reorder is none { none } else { dependencies.parse(list) }
+}
+
+// Says what's wrong, if an output would take the place of the list or of another output.
+fn find_clash(options: Options, list: Str) -> Text? {
+  out = options.out?.path()
+  if out is some(chart) and would_replace_list(options, list, chart) {
+    return "--out would overwrite the list of assets"
+  }
+
+  saved = try options.reorder?.path()
+  if would_replace_list(options, list, saved) {
+    "--reorder would overwrite the list of assets"
+  } else if io.is_same_file(saved, "/dev/stdout") {
+    "--reorder can't be standard output"
+  } else if out is some(chart) and is_same_output(saved, chart) {
+    "--reorder and --out can't be the same file"
+  } else {
+    none
+  }
+}
+
+// Unlike `io.is_same_file`, this doesn't need the file to exist yet, even if a link leads to it.
+fn is_same_output(first: Path, second: Path) -> Bool {
+  if io.stat(first) is not none or io.stat(second) is not none {
+    return io.is_same_file(first, second)
+  }
+
+  one = file_details.resolve_link(first)
+  other = file_details.resolve_link(second)
+  io.is_within(one, other) and io.is_within(other, one)
+}
+
+fn would_replace_list(options: Options, list: Str, out: Path) -> Bool {
   if options.list.path() is some(input) { return io.is_same_file(input, out) }
 
   // A pipe doesn't say which file it was filled from, so that's known by what it holds.
@@ -80,7 +120,18 @@ fn would_replace_list(options: Options, list: Str) -> Bool {
   found.kind is :file and found.size == list.size and io.read(out) == list.bytes
 }
 
-fn write_results(options: Options, setup: Setup, outcomes: [Outcome]) {
+fn write_results(
+  options: Options,
+  list: Str,
+  setup: Setup,
+  outcomes: [Outcome],
+  proposed: Proposal?,
+) {
+  // This comes first, so that it's saved even if the chart's reader goes away.
+  if options.reorder is some(file) and proposed is some(proposal) {
+    io.save_or_print(file.path(), add => add(saved_list.in_order(list, proposal.saved_order)))
+  }
+
   out = options.out?.path()
   io.save_or_print(out, add => add(page.draw(setup, outcomes, options.names)))
 

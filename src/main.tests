@@ -482,3 +482,111 @@ test "a reader that goes away ends the tool with 141" with scenarios {
     expect process.wait_for_exit(1m) == 141
   })
 }
+
+const poor_order = """
+  name,size,unpack_ms,needed_ms,after,owner
+  boss music,100MB,50,5000,,audio
+  shaders,10MB,100,4000,,tech
+  skin,20MB,40,3000,shaders,"art, characters"
+  terrain,50MB,100,500,,art
+  hero,30MB,60,0,skin,art
+  """
+
+const better_order = """
+  name,size,unpack_ms,needed_ms,after,owner
+  shaders,10MB,100,4000,,tech
+  skin,20MB,40,3000,shaders,"art, characters"
+  hero,30MB,60,0,skin,art
+  terrain,50MB,100,500,,art
+  boss music,100MB,50,5000,,audio
+
+  """
+
+test "a better order is saved, with or without --out" with scenarios {
+  out = each("", "-o c.svg")
+  with_tool(() => {
+    run = run_command("- -d 100MB/s -b 128MB {out} --reorder new.csv", input: poor_order)
+    expect run.exit_code == 0 and run.stderr == ""
+    expect run.stdout.ends_with("</svg>\n") == (out == "")
+    expect read_file("new.csv") == better_order
+  })
+}
+
+const depends_on_later_row = """
+  name,size,unpack_ms,needed_ms,after
+  sky,10MB,0,0,
+  hero,30MB,0,0,skin
+  skin,20MB,0,900,
+  """
+
+test "a list that's refused leaves neither file" with scenarios {
+  with_tool(() => {
+    command = "- -d 100MB/s -b 64MB -o c.svg --reorder new.csv"
+    expect run_command(command, input: depends_on_later_row)
+      == refusal(2, "after: no earlier row is named \"skin\", on line 3")
+    expect run_command(command, input: poor_order)
+      == refusal(1, "boss music is too large: it's 100 MB, and the buffer holds 64 MB")
+    expect read_file("c.svg") is none and read_file("new.csv") is none
+  })
+}
+
+test "without --reorder, the after column is ignored" with scenarios {
+  summary = """
+    3 assets, 60 MB in all, through a buffer of 64 MB
+
+    drive     head start  stalls  set by
+    100 MB/s      400 ms       0  hero
+
+    """
+  with_tool(() => {
+    expect run_command("- -d 100MB/s -b 64MB -l 400 -o c.svg", input: depends_on_later_row)
+      == CommandResult { stdout: summary }
+  })
+}
+
+test "the saved list never replaces the list, however it's given" with scenarios {
+  list = each("level.csv", "./level.csv", "-")
+  with_tool(() => {
+    expect run_command("{list} -d 1GB/s -b 1GB -o c.svg --reorder level.csv", input: level)
+      == refusal(2, "--reorder would overwrite the list of assets")
+    expect read_file("level.csv") == level and read_file("c.svg") is none
+  })
+}
+
+test "it doesn't share the chart's file, whether or not that exists" with scenarios {
+  saved = each("c.svg", "./c.svg")
+  with_tool(() => {
+    if each(false, true) { write_file("c.svg", "an earlier chart") }
+    before = read_file("c.svg")
+    expect run_command("level.csv -d 100MB/s -b 64MB -o c.svg --reorder {saved}")
+      == refusal(2, "--reorder and --out can't be the same file")
+    expect read_file("c.svg") == before
+  })
+}
+
+test "a list that can't be saved is reported, and no chart is made" with scenarios {
+  out = each("", "-o c.svg")
+  with_tool(() => {
+    expect run_command("level.csv -d 1GB/s -b 1GB {out} --reorder no/new.csv")
+      == refusal(3, "\"no/new.csv\": no such file or folder")
+    expect read_file("c.svg") is none
+  })
+}
+
+test "an earlier saved list is replaced whole, or not at all" with scenarios {
+  command = "- -d 100MB/s -b 128MB {each("", "-o c.svg")} --reorder new.csv"
+  with_tool(() => {
+    write_file("new.csv", "an earlier list")
+    scenarios.check_all_or_nothing(command, input: poor_order, ignored_files: ["c.svg"])
+  })
+}
+
+test "the list is saved even if the chart's reader goes away" with scenarios {
+  with_tool(() => {
+    write_file("level.csv", poor_order)
+    process = start_command("level.csv -d 100MB/s -b 128MB --reorder new.csv")
+    process.close_output()
+    expect process.wait_for_exit(1m) == 141
+    expect read_file("new.csv") == better_order
+  })
+}

@@ -40,5 +40,33 @@ expect_text err 'no such file or folder'
 expect_exit 2 "$PROGRAM" - -d 100MB/s -b 10MB -o level.csv < level.csv
 expect_text level.csv 'menu,10MB,20,0'
 
+# By whatever name, the saved list can't go to standard output, the list or the chart's file.
+expect_clash() {
+  expect_exit 2 "$PROGRAM" level.csv -d 100MB/s -b 10MB -o "$1" --reorder "$2"
+  expect_text err '--reorder'
+  test ! -s out
+  test ! -e new.svg
+}
+
+mkdir folder
+ln -s . here
+ln -s ../new.svg folder/dangling
+ln level.csv same.csv
+ln chart.svg same.svg
+for name in - /dev/stdout /dev/fd/1 link out same.csv here/level.csv; do
+  expect_clash new.svg "$name"
+done
+for name in "$PWD/new.svg" here/new.svg folder/../new.svg folder/dangling; do
+  expect_clash new.svg "$name"
+  expect_clash "$name" new.svg
+done
+expect_clash chart.svg same.svg
+
+# The same name in another folder is no clash, and nor is a chart that goes to a pipe.
+expect_exit 0 "$PROGRAM" level.csv -d 100MB/s -b 10MB -o other --reorder folder/other
+cmp folder/other level.csv
+"$PROGRAM" level.csv -d 100MB/s -b 10MB -o /dev/fd/3 --reorder new.csv 3>&1 > out | cmp - chart.svg
+cmp new.csv level.csv
+
 expect_exit 0 "$PROGRAM" --help
 expect_text out usage
