@@ -137,7 +137,7 @@ fn write_results(
 
   // The summary would spoil a chart that went to the same place.
   if out is some(file) and not io.is_same_file(file, "/dev/stdout") {
-    io.with_stdout(add => add(report.summary(setup, outcomes)))
+    io.with_stdout(add => add(report.summary(setup, outcomes, proposed)))
   }
 }
 

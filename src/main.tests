@@ -2,7 +2,7 @@
 import server/scenarios { CommandResult, read_file, run_command, start_command, write_file }
 import ./chart/strict_xml
 import ./model
-import ./samples { Trial, written_ms }
+import ./samples { LinkedTrial, Trial, written_ms }
 import ./spellings { Meaning }
 
 const level = """
@@ -589,4 +589,211 @@ test "the list is saved even if the chart's reader goes away" with scenarios {
     expect process.wait_for_exit(1m) == 141
     expect read_file("new.csv") == better_order
   })
+}
+
+test "the summary compares the orders, and the saved list can be run" with scenarios {
+  summary = """
+    5 assets, 210 MB in all, through a buffer of 128 MB
+
+    drive     head start  stalls  set by
+    100 MB/s    2,160 ms       1  hero
+    500 MB/s      550 ms       1  hero
+
+    drive     as given  by need   floor
+    100 MB/s  2,160 ms   700 ms  640 ms
+    500 MB/s    550 ms   220 ms  220 ms
+    Saved the order by need.
+
+    Late at 100 MB/s with no loading screen:
+    needed at   late by     stall  asset
+         0 ms  2,160 ms  2,160 ms  hero
+       500 ms  1,400 ms         -  terrain
+
+    Late at 500 MB/s with no loading screen:
+    needed at  late by   stall  asset
+         0 ms   550 ms  550 ms  hero
+
+    """
+  next_summary = """
+    5 assets, 210 MB in all, through a buffer of 128 MB
+
+    drive    head start  stalls  set by
+    10 MB/s   16,150 ms       3  boss music
+
+    Late at 10 MB/s with no loading screen:
+    needed at    late by     stall  asset
+         0 ms   6,060 ms  6,060 ms  hero
+       500 ms  10,600 ms  4,540 ms  terrain
+     3,000 ms      40 ms         -  skin
+     5,000 ms  16,150 ms  5,550 ms  boss music
+
+    """
+  with_tool(() => {
+    expect run_command(
+      "- -d 100MB/s -d 500MB/s -b 128MB -o c.svg --reorder new.csv",
+      input: poor_order,
+    ) == CommandResult { stdout: summary }
+    expect run_command("new.csv -d 10MB/s -b 128MB -o c.svg")
+      == CommandResult { stdout: next_summary }
+  })
+}
+
+test "an order that harms one drive isn't saved" with scenarios {
+  list = """
+    name,size,unpack_ms,needed_ms
+    navigation,10MB,1000,200
+    terrain,100MB,10,0
+
+    """
+  summary = """
+    2 assets, 110 MB in all, through a buffer of 128 MB
+
+    drive     head start  stalls  set by
+    100 MB/s    1,110 ms       1  terrain
+    900 MB/s    1,022 ms       1  terrain
+
+    drive     as given   by need     floor
+    100 MB/s  1,110 ms  1,900 ms  1,010 ms
+    900 MB/s  1,022 ms    923 ms    822 ms
+    Saved the order as given.
+
+    Late at 100 MB/s with no loading screen:
+    needed at   late by     stall  asset
+         0 ms  1,110 ms  1,110 ms  terrain
+       200 ms    900 ms         -  navigation
+
+    Late at 900 MB/s with no loading screen:
+    needed at   late by     stall  asset
+         0 ms  1,022 ms  1,022 ms  terrain
+       200 ms    812 ms         -  navigation
+
+    """
+  with_tool(() => {
+    expect run_command("- -d 100MB/s -d 900MB/s -b 128MB -o c.svg --reorder new.csv", input: list)
+      == CommandResult { stdout: summary }
+    expect read_file("new.csv") == list
+  })
+}
+
+test "nor is one that gains nothing" with scenarios {
+  list = """
+    name,size,unpack_ms,needed_ms
+    sky,1MB,0,1000
+    hud,1MB,0.25,16.666666666666668
+
+    """
+  summary = """
+    2 assets, 2 MB in all, through a buffer of 64 MB
+
+    drive     head start  stalls  set by
+    300 MB/s        0 ms       0  -
+
+    drive     as given  by need  floor
+    300 MB/s      0 ms     0 ms   0 ms
+    Saved the order as given.
+
+    """
+  with_tool(() => {
+    expect run_command("- -d 300MB/s -b 64MB -o c.svg --reorder new.csv", input: list)
+      == CommandResult { stdout: summary }
+    expect read_file("new.csv") == list
+  })
+}
+
+test "a repeated name brings forward only the earlier rows that have it" with scenarios {
+  list = """
+    name,size,unpack_ms,needed_ms,after
+    rock,10MB,0,9000,
+    music,60MB,0,8000,
+    rock,20MB,300,7000,
+    moss,10MB,0,6000,
+    cliff,50MB,0.5,100, rock ; moss;
+    rock,40MB,0,5000,
+
+    """
+  summary = """
+    6 assets, 190 MB in all, through a buffer of 64 MB
+
+    drive     head start  stalls  set by
+    100 MB/s    1,601 ms       1  cliff
+
+    drive     as given   by need   floor
+    100 MB/s  1,601 ms  1,001 ms  800 ms
+    Saved the order by need.
+
+    Late at 100 MB/s with a loading screen of 1,000 ms:
+    needed at  late by   stall  asset
+       100 ms   601 ms  601 ms  cliff
+
+    """
+  with_tool(() => {
+    expect run_command("- -d 100MB/s -b 64MB -l 1000 -o c.svg --reorder new.csv", input: list)
+      == CommandResult { stdout: summary }
+    expect read_file("new.csv") == rows_in_order(list, [0, 2, 3, 4, 5, 1])
+  })
+}
+
+fn rows_in_order(list: Str, order: [Int]) -> Text {
+  lines = list.lines()
+  "{lines[0]}\n" + order.map(row => "{lines[row + 1]}\n").join("")
+}
+
+// Returns the times on one line of the summary, as the model words them.
+fn times_on_line(summary: Str, line: Int) -> List<Text> {
+  cells = summary.lines()[line].split_text("  ").map(cell => cell.trim().replace(",", ""))
+  cells.filter(cell => cell.ends_with(" ms"))
+}
+
+// It compares them as text, since a head start may not fit in an Int.
+fn is_shorter(time: Str, other: Str) -> Bool { (time.size, time) < (other.size, other) }
+
+fn expect_reordered_as_predicted(linked: LinkedTrial, speeds: [Int]) {
+  trial = linked.trial
+  order = model.order_by_need(linked)
+  rows = order.map(row => trial.rows[row])
+  head_starts = speeds.map(
+    speed => (
+      model.predict(Trial { ..trial, speed }).head_start,
+      model.predict(Trial { ..trial, speed, rows }).head_start,
+    )
+  )
+  is_taken = head_starts.any(((given, by_need)) => is_shorter(by_need, given))
+    and not head_starts.any(((given, by_need)) => is_shorter(given, by_need))
+
+  drives = speeds.map(speed => "-d {speed}").join(" ")
+  options = "{drives} -b {trial.buffer} -l {written_ms(trial.screen)} -o c.svg"
+  list = linked.csv()
+  with_tool(() => {
+    summary = run_command("- {options} --reorder new.csv", input: list).stdout
+    expect summary.contains("\nSaved the order by need.\n") == is_taken
+    expect read_file("new.csv") == if is_taken { rows_in_order(list, order) } else { list }
+
+    // The saved list's dependencies can be read again, and it's left as it is.
+    again = run_command("new.csv {options} --reorder again.csv").stdout
+    expect read_file("again.csv") == read_file("new.csv")
+
+    for at, (given, by_need) in head_starts {
+      floor = model.floor(LinkedTrial { ..linked, trial: Trial { ..trial, speed: speeds[at] } })
+      expect times_on_line(summary, 3 + at) == [given]
+      expect times_on_line(summary, 5 + speeds.size + at) == [given, by_need, floor]
+      expect times_on_line(again, 3 + at) == [if is_taken { by_need } else { given }]
+      expect not is_shorter(given, floor) and not is_shorter(by_need, floor)
+    }
+  })
+}
+
+test "the saved list and its figures match the model, and hold when it's run" (
+  seed: u64,
+  slowdown: u8,
+) with scenarios {
+  trial = samples.varied(seed)
+  slower = trial.speed.ceil_div(Int(slowdown) + 1)
+  expect_reordered_as_predicted(trial.with_links(seed), [trial.speed, slower])
+}
+
+test "they do so with every number at either of its limits" with scenarios {
+  trial = samples.each_extreme()
+  expect_reordered_as_predicted(LinkedTrial { trial, names: [0, 1], after: [[], []] }, [
+    trial.speed,
+  ])
 }

@@ -106,6 +106,14 @@ pub fn deadlines(linked: LinkedTrial) -> List<Int> {
   due
 }
 
+// Takes the rows of the earliest deadline, then those of the next, and so on.
+pub fn order_by_need(linked: LinkedTrial) -> List<Int> {
+  due = deadlines(linked)
+  var moments = due.sorted()
+  moments.dedup()
+  moments.flat_map(moment => positions(due.size).filter(at => due[at] == moment))
+}
+
 pub fn floor(linked: LinkedTrial) -> Text {
   trial = linked.trial
   due = deadlines(linked)

@@ -1,6 +1,7 @@
 // The results in words.
 import unicode
 import ./outcome { Outcome, Setup }
+import ./proposal { Proposal }
 import ./units { ms_text, rough_size_text, size_text, speed_text }
 
 pub fn describe(setup: Setup) -> Text {
@@ -20,9 +21,14 @@ pub fn describe_stalls(setup: Setup, outcome: Outcome) -> Text {
   "{count} with {loading_screen(setup)}, {ms_text(outcome.stalled_ms())} in all"
 }
 
-// A table that compares the drives, and then every late asset on each.
-pub fn summary(setup: Setup, outcomes: [Outcome]) -> Text {
+// A table that compares the drives, another for any proposal, and then every late asset on each.
+pub fn summary(setup: Setup, outcomes: [Outcome], proposed: Proposal?) -> Text {
   var text = "{describe(setup)}\n\n{comparison(setup, outcomes)}"
+  if proposed is some(proposal) {
+    text.add("\n{order_table(outcomes, proposal)}")
+    text.add("Saved the order {if proposal.is_taken { "by need" } else { "as given" }}.\n")
+  }
+
   for outcome in outcomes {
     if outcome.stalls.is_empty() { continue }
     text.add("\nLate at {speed_text(outcome.drive.speed)} with {loading_screen(setup)}:\n")
@@ -44,6 +50,20 @@ fn comparison(setup: Setup, outcomes: [Outcome]) -> Text {
   }
 
   unicode.format_table(rows, [:left, :right, :right])
+}
+
+fn order_table(given: [Outcome], proposal: Proposal) -> Text {
+  var rows: List<List<Text>> = [["drive", "as given", "by need", "floor"]]
+  for at, outcome in given {
+    rows.push([
+      speed_text(outcome.drive.speed),
+      ms_text(outcome.head_start_ms),
+      ms_text(proposal.outcomes[at].head_start_ms),
+      ms_text(proposal.floors_ms[at]),
+    ])
+  }
+
+  unicode.format_table(rows, [:left, :right, :right, :right])
 }
 
 fn late_table(setup: Setup, outcome: Outcome) -> Text {
