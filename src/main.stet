@@ -133,7 +133,7 @@ fn write_results(
   }
 
   out = options.out?.path()
-  io.save_or_print(out, add => add(page.draw(setup, outcomes, options.names)))
+  io.save_or_print(out, add => add(page.draw(setup, outcomes, options.names, proposed)))
 
   // The summary would spoil a chart that went to the same place.
   if out is some(file) and not io.is_same_file(file, "/dev/stdout") {

@@ -768,6 +768,11 @@ fn expect_reordered_as_predicted(linked: LinkedTrial, speeds: [Int]) {
     expect summary.contains("\nSaved the order by need.\n") == is_taken
     expect read_file("new.csv") == if is_taken { rows_in_order(list, order) } else { list }
 
+    picture = read_file("c.svg") else panic("it was saved")
+    expect strict_xml.elements(picture).any(one => one.text == "By need") == is_taken
+    expect run_command("- {options}", input: list).exit_code == 0
+    expect (read_file("c.svg") == picture) != is_taken
+
     // The saved list's dependencies can be read again, and it's left as it is.
     again = run_command("new.csv {options} --reorder again.csv").stdout
     expect read_file("again.csv") == read_file("new.csv")

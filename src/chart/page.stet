@@ -1,6 +1,8 @@
-// The whole picture: a heading, and a panel for each drive, side by side.
+// The whole picture: a heading, and a panel for each drive, side by side. If the order by need is
+// taken, it gets a second row of panels.
 import markup
 import ../outcome { Outcome, Setup }
+import ../proposal { Proposal }
 import ../report
 import ../units { ms_text, speed_text }
 import ./callouts
@@ -9,48 +11,107 @@ import ./late_list { Selection }
 import ./legend
 import ./plot
 import ./strips
-import ./svg { Font }
+import ./svg { Font, Pen }
 
 const title = "Loading supply and demand"
 const margin = 28
 const header_height = 156
+const row_title_height = 40
 
 // A panel's origin is above its plot's left edge, and the axis labels are in the gutter.
 const gutter = 76
 const panel_pitch = gutter + frame.width + 24
-const plot_top = 72
-const strips_top = plot_top + frame.height + 44
-const list_top = strips_top + strips.height + 8
+const heading_height = 72
+const floor_line_height = 16
+
+// One order's panels. If it has floors, there's one for each.
+data Row { setup: read Setup, outcomes: [Outcome], name: Str? = none, floors_ms: [i128] = [] }
+
+data Panel { parts: List<Html>, height: Int }
 
 // Each panel names at most `most_names` late assets.
-pub fn draw(setup: Setup, outcomes: [Outcome], most_names: Int) -> Text {
-  end_ms = outcomes.map(frame.end_ms).max_by(ms => ms) else panic("there's at least one drive")
+pub fn draw(
+  setup: Setup,
+  outcomes: [Outcome],
+  most_names: Int,
+  proposed: Proposal? = none,
+) -> Text {
+  rows = rows_to_draw(setup, outcomes, proposed)
+  end_ms = rows.flat_map(row => row.outcomes.map(frame.end_ms)).max_by(ms => ms)
+    else panic("there's at least one drive")
   var parts: List<Html> = [
     svg.text(margin, 40, title, Font { size: 22, is_bold: true }),
     svg.text(margin, 62, report.describe(setup), Font { size: 13, color: :muted }),
     svg.group("legend", legend.draw(), margin, 80),
   ]
 
-  var list_height = 0
-  for index, outcome in outcomes {
-    axes = Frame(setup, end_ms, outcome.drive)
-    named = late_list.select(outcome, most_names)
-    list_height = max(list_height, named.height())
-    panel: List<Html> = [
-      svg.group("heading", heading(setup, outcome)),
-      svg.group("plot", plot.draw(axes, outcome), y: plot_top),
-      svg.group("callouts", callouts.draw(axes, setup, outcome, named.worst), y: plot_top),
-      svg.group("strips", strips.draw(axes, outcome), y: strips_top),
-      svg.group("late-list", late_list.draw(axes, setup, outcome, named), y: list_top),
-    ]
-    parts.push(svg.group("panel", panel, margin + gutter + index * panel_pitch, header_height))
+  row_width = outcomes.size * panel_pitch
+  var top = header_height
+  for row in rows {
+    if row.name is some(name) {
+      parts.push(svg.group("row-title", row_title(name, row_width), margin, top))
+      top += row_title_height
+    }
+
+    var tallest = 0
+    for index, outcome in row.outcomes {
+      panel = draw_panel(row.setup, outcome, row.floors_ms.get(index), end_ms, most_names)
+      tallest = max(tallest, panel.height)
+      parts.push(svg.group("panel", panel.parts, margin + gutter + index * panel_pitch, top))
+    }
+
+    top += tallest + margin
   }
 
-  width = 2 * margin + outcomes.size * panel_pitch
-  svg.document(width, header_height + list_top + list_height + margin, title, parts)
+  svg.document(2 * margin + row_width, top, title, parts)
 }
 
-fn heading(setup: Setup, outcome: Outcome) -> List<Html> {
+fn rows_to_draw(setup: Setup, outcomes: [Outcome], proposed: Proposal?) -> List<Row> {
+  if proposed is some(proposal) and proposal.is_taken {
+    return [
+      Row { setup, outcomes, name: "As given" },
+      Row {
+        setup: proposal.by_need,
+        outcomes: proposal.outcomes,
+        name: "By need",
+        floors_ms: proposal.floors_ms,
+      },
+    ]
+  }
+
+  [Row { setup, outcomes }]
+}
+
+fn row_title(name: Str, width: Int) -> List<Html> {
+  [
+    svg.text(0, 22, name, Font { size: 19, is_bold: true }),
+    svg.line("M0 32H{width}", Pen { color: :idle }),
+  ]
+}
+
+fn draw_panel(
+  setup: Setup,
+  outcome: Outcome,
+  floor_ms: i128?,
+  end_ms: F64,
+  most_names: Int,
+) -> Panel {
+  axes = Frame(setup, end_ms, outcome.drive)
+  named = late_list.select(outcome, most_names)
+  plot_top = heading_height + if floor_ms is none { 0 } else { floor_line_height }
+  strips_top = plot_top + frame.height + 44
+  list_top = strips_top + strips.height + 8
+  parts: List<Html> = [
+    svg.group("heading", heading(setup, outcome, floor_ms)),
+    svg.group("plot", plot.draw(axes, outcome), y: plot_top),
+    svg.group("callouts", callouts.draw(axes, setup, outcome, named.worst), y: plot_top),
+    svg.group("strips", strips.draw(axes, outcome), y: strips_top),
+    svg.group("late-list", late_list.draw(axes, setup, outcome, named), y: list_top),
+  ]
+  Panel { parts, height: list_top + named.height() }
+}
+
+fn heading(setup: Setup, outcome: Outcome, floor_ms: i128?) -> List<Html> {
   large = Font { size: 17, is_bold: true }
   small = Font { color: :muted }
   head_start = "Head start {ms_text(outcome.head_start_ms)}"
@@ -59,10 +120,18 @@ fn heading(setup: Setup, outcome: Outcome) -> List<Html> {
     none => "Every asset is on time without a head start"
   }
 
-  [
+  var lines: List<Html> = [
     svg.text(0, 20, speed_text(outcome.drive.speed), large),
     svg.text(frame.width, 20, head_start, Font { ..large, anchor: :end }),
     svg.text(0, 40, cause, small),
     svg.text(0, 56, report.describe_stalls(setup, outcome), small),
   ]
+
+  if floor_ms is some(ms) {
+    lines.push(
+      svg.text(0, 56 + floor_line_height, "Floor {ms_text(ms)}, which no order can beat", small)
+    )
+  }
+
+  lines
 }

@@ -1,3 +1,4 @@
+import ../dependencies { Links }
 import ../samples { Level, PlayTime, listed }
 import ../ticks { Drive }
 import ./reading { bars, between, groups, paths, words }
@@ -132,4 +133,76 @@ test "the smallest and largest numbers can be drawn" {
   rows = each("a,0,0,0", "a,9e18,{longest},0 b,0,0,{longest}")
   picture = chart(rows, [1, Int.max_value()], screen_ms: each(0, 9_223_372_036_854))
   expect picture.ends_with("</svg>\n") and not picture.contains("NaN")
+}
+
+fn reordered_chart(
+  rows: Str,
+  speeds: [Int] = [1000],
+  screen_ms: Int = 0,
+  most_names: Size = 16,
+) -> Text {
+  loading_screen = units.Milliseconds.units(screen_ms * 1_000_000)
+  setup = Setup { assets: listed(rows), buffer: Int.max_value(), loading_screen }
+  given = speeds.map(speed => setup.run_on(Drive { speed }))
+  links = setup.assets.map(asset => Links { name: asset.name, after: [] })
+  draw(setup, given, most_names, Proposal(setup, links, given))
+}
+
+// Returns the text from the start of each panel to the next panel or row.
+fn panel_texts(picture: Str) -> List<Text> {
+  between(picture, "<g class='panel'", "<g class='row-title'")
+}
+
+test "each drive gets a whole panel for the order by need, which gives the floor" {
+  picture = reordered_chart("music,20,0,19 hero,10,5,1", [1000, 2000], screen_ms: 2)
+  expect words(groups(picture, "row-title")) == ["As given", "By need"]
+
+  alone = panel_texts(chart("music,20,0,19 hero,10,5,1", [1000, 2000], screen_ms: 2))
+    + panel_texts(chart("hero,10,5,1 music,20,0,19", [1000, 2000], screen_ms: 2))
+  floors: List<List<Text>> = [
+    [],
+    [],
+    ["Floor 14 ms, which no order can beat"],
+    ["Floor 9 ms, which no order can beat"],
+  ]
+  panels = panel_texts(picture)
+  expect panels.size == 4
+  for at, panel in panels {
+    expect between(panel, "<g class='", "'") == between(alone[at], "<g class='", "'")
+    expect words(groups(panel, "heading")) == words(groups(alone[at], "heading")) + floors[at]
+    expect words(groups(panel, "late")) == words(groups(alone[at], "late"))
+    expect words(groups(panel, "callouts")).first() == "hero"
+  }
+}
+
+test "the axes fit the order by need, even if it takes longer to load" {
+  // As given, the stages work at the same time, and take 110 ms. By need they take turns, and 210.
+  rows = "mesh,0,110,9000 hero,100,0,0"
+  expect words(groups(chart(rows), "grid")).last() == "250 ms"
+  expect panel_texts(reordered_chart(rows))
+      .map(panel => words(groups(panel, "grid")).last_items(1).join(""))
+    == ["500 ms", "500 ms"]
+}
+
+// Returns the y that each of these groups is moved to.
+fn tops(picture: Str, group: Str) -> List<Int> {
+  between(picture, "<g class='{group}' transform='translate(", ")")
+    .map(place => place.cut(' ').1?.to_int() else panic("a group has a y"))
+}
+
+test "the second row clears the longest list above it, and the page clears both" {
+  rows = "music,900,0,9000 " + List.filled_by(40, at => "a,10,0,{at * 4}").join(" ")
+  speeds = each([1000, 50_000], [50_000, 1000])
+  picture = reordered_chart(rows, speeds, most_names: each(1, 16, 39, 1000))
+  titles = tops(picture, "row-title")
+  page_height = between(picture, " height=\"", "\"")[0].to_int() else panic("it has a height")
+  expect between(picture, "<g class='panel' transform='translate(", " ")
+    == ["104", "644", "104", "644"]
+  for at, panel in panel_texts(picture) {
+    top = tops(picture, "panel")[at]
+    line_count = tops(panel, "late").size + panel.count(" more late asset")
+    bottom = top + tops(panel, "late-list")[0] + 24 * line_count
+    expect top > titles[at / 2] + 32
+    expect bottom < if at < 2 { titles[1] } else { page_height }
+  }
 }

@@ -40,3 +40,12 @@ test "so it is for drives side by side, on the same axes" (seed: u64, slowdowns:
     expect chart.last_ms == charts[0].last_ms and chart.top_bytes == charts[0].top_bytes
   }
 }
+
+test "and for both orders, on the same axes" (seed: u64) {
+  trial = samples.varied(seed)
+  charts = reading.reordered_panels(trial.with_links(seed), [trial.speed, trial.speed.ceil_div(2)])
+  for chart in charts {
+    expect_staircases(chart)
+    expect chart.last_ms == charts[0].last_ms and chart.top_bytes == charts[0].top_bytes
+  }
+}

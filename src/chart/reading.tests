@@ -1,7 +1,9 @@
 // Reads a chart back from its SVG.
 import ../assets
+import ../dependencies
 import ../outcome { Outcome, Setup }
-import ../samples { Trial }
+import ../proposal { Proposal }
+import ../samples { LinkedTrial, Trial }
 import ../ticks { Drive, Ticks }
 import ../units { Milliseconds }
 import ./page
@@ -80,10 +82,23 @@ pub fn panels(trial: Trial, speeds: [Int]) -> List<Drawn> {
   loading_screen = Milliseconds.units(trial.screen)
   setup = Setup { assets: list, buffer: trial.buffer, loading_screen }
   outcomes = speeds.map(speed => setup.run_on(Drive { speed }))
-  picture = page.draw(setup, outcomes, 16)
+  split_panels(page.draw(setup, outcomes, 16), outcomes)
+}
+
+// Returns the panels as given, and then any by need.
+pub fn reordered_panels(linked: LinkedTrial, speeds: [Int]) -> List<Drawn> {
+  loading_screen = Milliseconds.units(linked.trial.screen)
+  setup = Setup { assets: assets.parse(linked.csv()), buffer: linked.trial.buffer, loading_screen }
+  given = speeds.map(speed => setup.run_on(Drive { speed }))
+  proposal = Proposal(setup, dependencies.parse(linked.csv()), given)
+  outcomes = if proposal.is_taken { given + proposal.outcomes } else { given }
+  split_panels(page.draw(setup, given, 16, proposal), outcomes)
+}
+
+fn split_panels(picture: Str, outcomes: [Outcome]) -> List<Drawn> {
   pieces = picture.split_text("<g class='panel'").list()
-  expect pieces.size == speeds.size + 1
-  List.filled_by(speeds.size, at => with_scales(outcomes[at], pieces[at + 1]))
+  expect pieces.size == outcomes.size + 1
+  List.filled_by(outcomes.size, at => with_scales(outcomes[at], pieces[at + 1]))
 }
 
 fn with_scales(outcome: Outcome, picture: Str) -> Drawn {
