@@ -50,9 +50,9 @@ fn main() -> u8 {
   options = cli.read<Options>("loadchart") catch e { return cli.report(e) }
   text = read_list(options.list.path()) catch e { return complain(exit_bad_input, "{e}") }
   list = assets.parse(text) catch e { return complain(exit_bad_input, "{e}") }
-  links = read_links(options, text) catch e { return complain(exit_bad_input, "{e}") }
   clash = find_clash(options, text) catch e { return complain(exit_output_lost, "{e}") }
   if clash is some(message) { return complain(exit_bad_input, message) }
+  reordering = read_reordering(options, text) catch e { return complain(exit_bad_input, "{e}") }
 
   setup = Setup {
     assets: list,
@@ -64,8 +64,13 @@ fn main() -> u8 {
   if not too_large.is_empty() { return name_too_large(too_large, setup.buffer) }
 
   outcomes = options.drives.map(speed => setup.run_on(Drive { speed: speed.bytes_per_second }))
-  proposed = links.map(rows => Proposal(setup, rows, outcomes))
-  write_results(options, text, setup, outcomes, proposed) catch e {
+
+  // The list is saved first, so that it's there even if the chart's reader goes away.
+  proposed = reordering.map(one => one.save(setup, outcomes)) catch e {
+    return complain(exit_output_lost, "{e}")
+  }
+
+  write_results(options, setup, outcomes, proposed) catch e {
     return complain(exit_output_lost, "{e}")
   }
 
@@ -77,9 +82,19 @@ fn read_list(path: Path?) -> Text {
   io.reader_or_stdin(path).read_all().into_text() else fail assets.ListError.not_utf8
 }
 
-// Only --reorder looks at the dependencies.
-fn read_links(options: Options, list: Str) -> List<Links>? {
-  if options.reorder is none { none } else { dependencies.parse(list) }
+// Only --reorder looks at the dependencies, or keeps the list's text once it's been read.
+data Reordering { file: Path, list: Text, links: List<Links> }
+
+fn read_reordering(options: Options, take list: Text) -> Reordering? {
+  file = try options.reorder?.path()
+  links = dependencies.parse(list)
+  Reordering { file, list, links }
+}
+
+fn Reordering.save(self, setup: Setup, outcomes: [Outcome]) -> Proposal {
+  proposed = Proposal(setup, @links, outcomes)
+  io.save_or_print(@file, add => add(saved_list.in_order(@list, proposed.saved_order)))
+  proposed
 }
 
 // Says what's wrong, if an output would take the place of the list or of another output.
@@ -120,18 +135,7 @@ fn would_replace_list(options: Options, list: Str, out: Path) -> Bool {
   found.kind is :file and found.size == list.size and io.read(out) == list.bytes
 }
 
-fn write_results(
-  options: Options,
-  list: Str,
-  setup: Setup,
-  outcomes: [Outcome],
-  proposed: Proposal?,
-) {
-  // This comes first, so that it's saved even if the chart's reader goes away.
-  if options.reorder is some(file) and proposed is some(proposal) {
-    io.save_or_print(file.path(), add => add(saved_list.in_order(list, proposal.saved_order)))
-  }
-
+fn write_results(options: Options, setup: Setup, outcomes: [Outcome], proposed: Proposal?) {
   out = options.out?.path()
   io.save_or_print(out, add => add(page.draw(setup, outcomes, options.names, proposed)))
 
