@@ -42,18 +42,79 @@ pub fn parse(text: Str) -> List<Links> {
   rows
 }
 
+// A name means every earlier row that has it.
+pub spec fn depends(links: [Links], row: Int, on: Int) -> Bool {
+  0 <= on < row < links.size and links[row].after.has(links[on].name)
+}
+
+// The order has every row once, and each after all that it depends on.
+pub spec fn is_allowed(order: [Int], links: [Links]) -> Bool {
+  is_permutation(order, range_list(0, links.size)) and every later in 0..order.size {
+    every earlier in 0..later { not depends(links, order[earlier], order[later]) }
+  }
+}
+
+// The row's deadline is its own need, or else the deadline of a row that depends on it.
+pub spec fn has_reason(list: [Asset], links: [Links], due: [Milliseconds], at: Int) -> Bool {
+  0 <= at < due.size
+    and due.size == list.size
+    and (due[at] == list[at].needed
+      or any row in 0..due.size { depends(links, row, at) and due[at] == due[row] })
+}
+
 // Returns each asset's deadline: the earliest need of itself and all that depend on it.
 pub fn deadlines(list: [Asset], links: [Links]) -> List<Milliseconds> {
   require links.size == list.size
+  claim result.size == list.size
+  claim every at, asset in list { result[at] <= asset.needed }
+  claim every row in 0..list.size {
+    every on in 0..row {
+      if depends(links, row, on) { result[on] <= result[row] }
+    }
+  }
+
+  claim every at in 0..list.size { has_reason(list, links, result, at) }
 
   // This has the earliest deadline of the later rows that ask for each name. Going by names, and
   // not by pairs of rows, keeps a name that's often repeated from taking quadratic time.
   var wanted_by = Map<Text, Milliseconds>()
   var found = list.map(asset => asset.needed)
   for at, row in reverse links {
+    invariant found.size == list.size
+    invariant every left in 0..at { found[left] == list[left].needed }
+    invariant every done in at..list.size { found[done] <= list[done].needed }
+    invariant every done in at..list.size { has_reason(list, links, found, done) }
+    invariant every done in at..list.size {
+      every on in at..done {
+        if depends(links, done, on) { found[on] <= found[done] }
+      }
+    }
+
+    invariant every done in at..list.size {
+      every asked in links[done].after { wanted_by.get(asked) is some(due) and due <= found[done] }
+    }
+
+    invariant every asked, due in wanted_by {
+      any done in at..list.size { links[done].after.has(asked) and found[done] == due }
+    }
+
     if wanted_by.get(row.name) is some(wanted) { found[at] = min(found[at], wanted) }
     deadline = found[at]
-    for name in row.after {
+    for next, name in row.after {
+      invariant every done in at + 1..list.size {
+        every asked in links[done].after {
+          wanted_by.get(asked) is some(due) and due <= found[done]
+        }
+      }
+
+      invariant every asked in row.after[..next] {
+        wanted_by.get(asked) is some(due) and due <= deadline
+      }
+
+      invariant every asked, due in wanted_by {
+        any done in at..list.size { links[done].after.has(asked) and found[done] == due }
+      }
+
       wanted_by[name] = min(deadline, wanted_by.get(name) else deadline)
     }
   }

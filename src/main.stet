@@ -92,6 +92,9 @@ fn read_reordering(options: Options, take list: Text) -> Reordering? {
 }
 
 fn Reordering.save(self, setup: Setup, outcomes: [Outcome]) -> Proposal {
+  proved require every asset in setup.assets { asset.size <= setup.buffer }
+  proved require assets.is_countable(setup.assets)
+
   proposed = Proposal(setup, @links, outcomes)
   io.save_or_print(@file, add => add(saved_list.in_order(@list, proposed.saved_order)))
   proposed

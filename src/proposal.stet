@@ -1,5 +1,6 @@
 // The order by need, and whether it's better than the order as given.
-import ./dependencies { Links }
+import ./assets { is_countable }
+import ./dependencies { Links, is_allowed }
 import ./floor
 import ./outcome { Outcome, Setup }
 import ./units { Milliseconds }
@@ -14,9 +15,24 @@ pub data Proposal {
 
 // `given` has the outcome of `setup` on each drive.
 pub fn Proposal.new(setup: Setup, links: [Links], given: [Outcome]) -> Proposal {
+  proved require every asset in setup.assets { asset.size <= setup.buffer }
+  proved require is_countable(setup.assets)
+  claim links.size == setup.assets.size and is_allowed(result.saved_order, links)
+  claim result.is_taken == is_better(result.outcomes, given)
+
+  // What's saved is the order that its figures were worked out for.
+  claim if result.is_taken {
+    result.by_need == rearranged(setup, result.saved_order)
+  } else {
+    result.saved_order == range_list(0, setup.assets.size)
+  }
+
+  claim result.outcomes.size == given.size
+    and every at, outcome in given { result.outcomes[at] == result.by_need.run_on(outcome.drive) }
+
   deadlines = dependencies.deadlines(setup.assets, links)
   order = order_by_need(deadlines)
-  by_need = Setup { ..setup, assets: order.map(row => setup.assets[row]) }
+  by_need = rearranged(setup, order)
   outcomes = given.map(outcome => by_need.run_on(outcome.drive))
   is_taken = is_better(outcomes, given)
   Proposal {
@@ -28,9 +44,32 @@ pub fn Proposal.new(setup: Setup, links: [Links], given: [Outcome]) -> Proposal 
   }
 }
 
-fn order_as_given(count: Size) -> List<Int> { List.filled_by(count, row => row) }
+fn order_as_given(count: Size) -> List<Int> {
+  claim result == range_list(0, count)
+
+  List.filled_by(count, row => row)
+}
+
+fn rearranged(setup: Setup, order: [Int]) -> Setup {
+  proved require is_permutation(order, range_list(0, setup.assets.size))
+  claim result.buffer == setup.buffer and result.loading_screen == setup.loading_screen
+  claim is_permutation(result.assets, setup.assets)
+  claim result.assets.size == order.size
+  claim every at, row in order { setup.assets.get(row) == result.assets[at] }
+
+  Setup { ..setup, assets: order.map(row => setup.assets[row]) }
+}
 
 fn order_by_need(deadlines: [Milliseconds]) -> List<Int> {
+  claim is_permutation(result, range_list(0, deadlines.size))
+  claim every row in result { 0 <= row < deadlines.size }
+  claim every later in 0..result.size {
+    every earlier in 0..later {
+      (deadlines[result[earlier]].units, result[earlier])
+        < (deadlines[result[later]].units, result[later])
+    }
+  }
+
   var order = order_as_given(deadlines.size)
   order.sort_by(row => (deadlines[row].units, row))
   order
@@ -39,6 +78,9 @@ fn order_by_need(deadlines: [Milliseconds]) -> List<Int> {
 // It goes by the head starts as they're reported, so a gain that's lost in rounding doesn't count.
 fn is_better(outcomes: [Outcome], given: [Outcome]) -> Bool {
   require outcomes.size == given.size
+  claim result
+    == ((any at in 0..given.size { outcomes[at].head_start_ms < given[at].head_start_ms })
+      and every at in 0..given.size { outcomes[at].head_start_ms <= given[at].head_start_ms })
 
   gains = List.filled_by(given.size, at => given[at].head_start_ms - outcomes[at].head_start_ms)
   gains.any(gain => gain > 0) and gains.all(gain => gain >= 0)
