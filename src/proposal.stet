@@ -30,6 +30,12 @@ pub fn Proposal.new(setup: Setup, links: [Links], given: [Outcome]) -> Proposal 
   claim result.outcomes.size == given.size
     and every at, outcome in given { result.outcomes[at] == result.by_need.run_on(outcome.drive) }
 
+  claim result.floors_ms.size == given.size
+  claim every at, outcome in given {
+    result.floors_ms[at]
+      == floor.in_ms(setup.assets, dependencies.deadlines(setup.assets, links), outcome.drive)
+  }
+
   deadlines = dependencies.deadlines(setup.assets, links)
   order = order_by_need(deadlines)
   by_need = rearranged(setup, order)
