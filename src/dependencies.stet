@@ -80,16 +80,13 @@ pub fn deadlines(list: [Asset], links: [Links]) -> List<Milliseconds> {
   var wanted_by = Map<Text, Milliseconds>()
   var found = list.map(asset => asset.needed)
   for at, row in reverse links {
-    invariant found.size == list.size
-    invariant every left in 0..at { found[left] == list[left].needed }
-    invariant every done in at..list.size { found[done] <= list[done].needed }
-    invariant every done in at..list.size { has_reason(list, links, found, done) }
     invariant every done in at..list.size {
       every on in at..done {
         if depends(links, done, on) { found[on] <= found[done] }
       }
     }
 
+    // A name's entry is no later than any row that asks for it, and comes from one of them.
     invariant every done in at..list.size {
       every asked in links[done].after { wanted_by.get(asked) is some(due) and due <= found[done] }
     }

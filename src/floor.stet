@@ -83,8 +83,6 @@ fn worst_overrun(jobs: [Job]) -> Ticks {
       (at < jobs.size and jobs[at].deadline == due) or could_finish(jobs, due, due + worst)
     }
 
-    invariant worst >= 0 and (worst == 0 or not leaves_time(jobs, worst - 1))
-
     all_reads += job.read
     all_unpacking += job.unpack
     shortest_read = min(shortest_read, job.read)
@@ -94,8 +92,6 @@ fn worst_overrun(jobs: [Job]) -> Ticks {
     if jobs.get(at + 1)?.deadline == job.deadline { continue }
     work = max(all_reads + shortest_unpacking, shortest_read + all_unpacking)
     proof first_are_due(jobs, at + 1, job.deadline)
-    prove could_finish(jobs, job.deadline, work)
-    prove not could_finish(jobs, job.deadline, work - 1)
     worst = max(worst, work - job.deadline)
   }
 

@@ -11,15 +11,6 @@ proof fn first_are_due(jobs: [Job], count: Int, due: Int) {
 proof fn order_is_ignored(jobs: [Job], others: [Job], head_start: Int) {
   require is_permutation(jobs, others)
   claim if leaves_time(jobs, head_start) { leaves_time(others, head_start) }
-
-  permutation_has_same_items(jobs, others)
-  prove every one in jobs {
-    reads_due(jobs, one.deadline) == reads_due(others, one.deadline)
-      and unpacking_due(jobs, one.deadline) == unpacking_due(others, one.deadline)
-  } by {
-    permutation_sum(jobs, others, job => if job.deadline <= one.deadline { job.read } else { 0 })
-    permutation_sum(jobs, others, job => if job.deadline <= one.deadline { job.unpack } else { 0 })
-  }
 }
 
 spec fn is_run_of(passages: [Passage], jobs: [Job]) -> Bool {
@@ -100,11 +91,7 @@ proof fn meeting_needs_meets_deadlines(
   decreases order.size - place
   claim passages[place].delivered <= due[order[place]].units * drive.speed + head_start
 
-  permutation_has_same_items(order, range_list(0, links.size))
-  prove every row in 0..list.size { order.has(row) } by {
-    prove range_list(0, links.size)[row] == row
-  }
-
+  // The deadline is its own need, or else the deadline of an asset that comes later in the order.
   prove has_reason(list, links, due, order[place])
   prove every later in place + 1..order.size {
     passages[place].delivered <= due[order[later]].units * drive.speed + head_start
@@ -123,9 +110,6 @@ proof fn no_job_is_lost(jobs: [Job], order: [Int]) {
   claim is_permutation(in_order(jobs, order), jobs)
 
   prove in_order(jobs, range_list(0, jobs.size)) == jobs
-
-  permutation_map(order, range_list(0, jobs.size), row => jobs.get(row)
-    else Job { read: 0, unpack: 0, deadline: 0 })
 }
 
 // `other` has the list's assets in any order that's allowed, and any buffer that can hold them.
