@@ -69,3 +69,7 @@
 - The list is saved before the chart is made. If it can't be saved, there's no chart or summary. If
   only the chart can't be written, the list stays saved.
 - Without `--out`, `--reorder` prints just the chart, so there's no table and no verdict.
+- The `after` cells aren't rewritten, so in the saved list a name also means any later row of that
+  name that has moved ahead. That changes no deadline.
+- While neither file exists, `--reorder` and `--out` are compared by their paths, with links
+  followed. So two names that differ only in case count as two files, even on a disk that ignores it.

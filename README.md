@@ -23,13 +23,14 @@ That saves the chart and prints this, followed by every late asset on each drive
 | `-l`, `--loading-screen MS` | Show the stalls that a loading screen this long leaves. The default is none. |
 | `-n`, `--names N` | How many late assets each panel names. The default is 16. |
 | `-o`, `--out FILE` | Save the SVG and print the summary. Without it, the SVG is printed. |
+| `--reorder FILE` | Save the list, in order of need if that's better. See below. |
 
 It exits with 1 if assets are too large for the buffer, and names each. It exits with 2 for a wrong
 option or list, and with 3 if the output can't be written. A closed pipe ends it with 141.
 
-An `--out` that would replace the list is refused, with one limit. A list that's changed on its way
-to standard input, as by `sort`, can't be recognized, so `--out` can replace the file that it came
-from.
+An `--out` or a `--reorder` that would replace the list is refused, with one limit. A list that's
+changed on its way to standard input, as by `sort`, can't be recognized, so either can replace the
+file that it came from.
 
 ## The list
 It's a CSV file in read order, or `-` for standard input. Other columns are ignored, but no two
@@ -54,6 +55,43 @@ over 9223372036854.775807 ms once it's rounded.
 
 The drive reads one asset at a time, once the buffer has room for all of it. One unpacker takes each
 asset when it's fully read. When that finishes, the asset is delivered and its room is free.
+
+## A better read order
+`--reorder FILE` saves the list in one order for all the drives, with the same header and rows and
+the text of every cell. FILE can't be the list, standard output or the chart's file.
+
+An optional column `after` names the assets that must be read before this one, separated by `;`. So
+a name with `;` in it can't be used there. Empty entries and the spaces around a name are ignored,
+and otherwise names match as they're written. A name means every earlier row that has it, and the
+list is refused if there's none. Without `--reorder`, the column is ignored.
+
+    name,size,unpack_ms,needed_ms,after
+    boss music,100MB,50,5000,
+    shaders,10MB,100,4000,
+    skin,20MB,40,3000,shaders
+    terrain,50MB,100,500,
+    hero,30MB,60,0,skin
+
+An asset's **deadline** is the earliest `needed_ms` of itself and all that depend on it, directly or
+through others. The **order by need** goes by deadline, with ties as given. It's taken only if it
+shortens the head start on at least one drive and lengthens it on none. Otherwise the order is saved
+as given. Lateness always counts from an asset's own `needed_ms`.
+
+The summary is still for the order as given. With `-d 100MB/s -d 500MB/s -b 128MB`, it gains this:
+
+    drive     as given  by need   floor
+    100 MB/s  2,160 ms   700 ms  640 ms
+    500 MB/s    550 ms   220 ms  220 ms
+    Saved the order by need.
+
+The **floor** is a head start that no order that keeps the dependencies can beat. The assets that
+are due by a deadline take at least all their reads plus their shortest unpacking, and at least
+their shortest read plus all their unpacking. The floor is the most that this overruns any deadline,
+rounded up, or else zero. It can't always be reached, since it leaves out waits for room in the
+buffer, and most of each stage's waits for the other.
+
+If the order by need is taken, the chart has two rows on the same axes, "As given" and "By need".
+Each panel in the second also gives the floor.
 
 ## Reading the chart
 - **The colored staircase** is what's been delivered. Amber is time that an unlimited buffer would
@@ -93,6 +131,12 @@ Proved, for every run that returns:
   out of the text is only tested.
 - **Names.** A name that's been read has no control character, line break or direction mark, and
   nothing that XML forbids.
+- **The order to save.** It has every row exactly once, and each after all that it depends on. The
+  order by need goes by the deadlines above, with ties as given. It's taken just when it shortens a
+  head start and lengthens none, and its figures are those of running the assets in that order.
+  Reading the `after` column, and writing the rows to the file, are only tested.
+- **The floor.** It's what the rule above gives, and no order that keeps the dependencies has a
+  shorter head start, with any buffer.
 
 It's also proved that finding the deliveries, the head start, the bottlenecks and the stalls can't
 overflow or panic, for any list, speed, buffer and loading screen that's accepted.
@@ -110,8 +154,15 @@ scale, with odd speeds and fractions of a millisecond:
   worked examples.
 - That a chart is saved whole or not at all, and not over a list that's given by name or that reaches
   standard input unchanged.
+- The saved list. The command's order, table and verdict are compared with the model, on lists with
+  dependencies and repeated names, and the saved list is then run and gets the head starts that were
+  reported. Every cell keeps its text. It's saved whole or not at all, and never to the list, the
+  chart's file or standard output. Half a million assets are reordered, with long chains and with
+  one name for them all.
+- The chart's second row. Its staircases are read back like the others, on the same axes. That it
+  clears the first row, however many assets are named, has only worked examples.
 - That a name keeps its other characters and is escaped, that the chart is well-formed XML, and that
   every asset that's too large is then printed.
-- That listing the late assets, adding up shortfalls, printing and drawing don't overflow, with the
-  numbers at their limits. That's also checked at run time, so the program would stop, and not
-  misreport.
+- That listing the late assets, adding up shortfalls, finding the floor, printing and drawing don't
+  overflow, with the numbers at their limits. That's also checked at run time, so the program would
+  stop, and not misreport.
