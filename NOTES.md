@@ -72,4 +72,4 @@
 - The `after` cells aren't rewritten, so in the saved list a name also means any later row of that
   name that has moved ahead. That changes no deadline.
 - While neither file exists, `--reorder` and `--out` are compared by their paths, with links
-  followed. So two names that differ only in case count as two files, even on a disk that ignores it.
+  followed. So names that differ only in case count as two files, even on a disk that ignores it.
