@@ -1,14 +1,16 @@
 # Notes
 
 ## Open questions about the spec
-- The chart for `--reorder` has "a second, complete panel for it, below its first, which also gives
-  the floor". That's read as the second panel giving the floor. Should the first give it too?
+- Should `--top` cut the list of assets that are too large for the buffer? Its ticket says that "no
+  list of assets that the command prints as text" names more than N. But rule 4 says that every one
+  is named, and the ticket doesn't mention that rule or that list. So the rule is kept, and the list
+  is never cut. If it should be, rule 4 has to change, and say which assets stay.
 
 ## Rules that must always hold
 1. With the reported head start, no asset is late. With a millisecond less, one is.
 2. An asset isn't delivered until all of it has been read and then unpacked, in the order given.
 3. The buffer never holds more than its size, and neither stage waits without a reason.
-4. Every asset that's too large for the buffer is named, and no other.
+4. Every asset that's too large for the buffer is named, and no other, even with `--top`.
 5. A shortfall is shaded just when play needs an asset that hasn't been delivered, however many
    other bytes have been.
 6. Every moment of loading has exactly one bottleneck, and it's never a stage that's standing idle.
@@ -27,6 +29,9 @@
 14. No order that keeps the dependencies has a head start below the floor.
 15. The list is saved whole or not at all, and never to the chart's file or standard output. A run
     that exits with 1 or 2 writes neither file.
+16. A row that `--top` keeps has the same figures as without it, and the rows kept and the count left
+    out add up to all the late assets.
+17. The asset that sets the head start is never cut from a table of late assets.
 
 ## Other rules
 - The buffer is for staging, between the drive and the unpacker. An asset takes room for its whole
@@ -73,3 +78,5 @@
   name that has moved ahead. That changes no deadline.
 - While neither file exists, `--reorder` and `--out` are compared by their paths, with links
   followed. So names that differ only in case count as two files, even on a disk that ignores it.
+- `--top` is read as `--names` is, so a number that doesn't fit in 64 bits is refused. Without a
+  summary to print, it's still checked, and then has no effect.
