@@ -21,6 +21,10 @@ pub fn describe_stalls(setup: Setup, outcome: Outcome) -> Text {
   "{count} with {loading_screen(setup)}, {ms_text(outcome.stalled_ms())} in all"
 }
 
+pub fn describe_left_out(count: Int) -> Text {
+  "and {count.with_noun("more late asset", "more late assets")}"
+}
+
 // A table that compares the drives, another for any proposal, and then every late asset on each.
 pub fn summary(setup: Setup, outcomes: [Outcome], proposed: Proposal?) -> Text {
   var text = "{describe(setup)}\n\n{comparison(setup, outcomes)}"

@@ -1,6 +1,8 @@
 // The late assets, by name. Each has a bar on the plot's time axis, from its need to its delivery.
 import markup
 import ../outcome { LateAsset, Outcome, Setup }
+import ../report
+import ../shortlist { Selection }
 import ../units { ms_text }
 import ./frame { Frame, width }
 import ./shortfalls
@@ -8,32 +10,19 @@ import ./svg { Font, Rect }
 
 const row_height = 24
 
-// `worst` has the most harmful first.
-pub data Selection { worst: List<LateAsset>, left_out: Int }
-
-// Prefers the asset that sets the head start, then the longest stalls, and then the latest assets.
-pub fn select(outcome: Outcome, most: Int) -> Selection {
-  var worst = outcome.late_assets()
-  worst.sort_by(late => (outcome.deciding_asset != late.asset, -late.stall_ms, -late.late_ms))
-  late_count = worst.size
-  worst.truncate(most)
-  Selection { left_out: late_count - worst.size, worst }
-}
-
-pub fn Selection.height(self) -> Int {
-  (@worst.size + if @left_out > 0 { 1 } else { 0 }) * row_height
+pub fn height(selection: Selection) -> Int {
+  (selection.worst.size + if selection.left_out > 0 { 1 } else { 0 }) * row_height
 }
 
 pub fn draw(frame: Frame, setup: Setup, outcome: Outcome, selection: Selection) -> List<Html> {
   var parts = List<Html>()
-  in_play_order = selection.worst.sorted_by(late => (setup.assets[late.asset].needed, late.asset))
-  for index, late in in_play_order {
+  for index, late in selection.in_play_order(outcome) {
     contents = row(frame, outcome, late, setup.assets[late.asset].name)
     parts.push(svg.group("late", contents, y: index * row_height))
   }
 
   if selection.left_out > 0 {
-    rest = "and {selection.left_out.with_noun("more late asset", "more late assets")}"
+    rest = report.describe_left_out(selection.left_out)
     parts.push(svg.text(0, selection.worst.size * row_height + 12, rest, Font { color: :muted }))
   }
 

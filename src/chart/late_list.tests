@@ -31,18 +31,3 @@ test "each row has its own asset's figures and bars, in the order of play" (seed
     if stall is some(one) { expect_bar(chart, bars[2], one.from, one.to) }
   }
 }
-
-test "no asset is left out while a less harmful one is named" (seed: u64, most: samples.Small) {
-  outcome = reading.drawn(samples.varied(seed)).outcome
-  selection = select(outcome, most)
-  left_out = outcome.late_assets().filter(late => not selection.worst.has(late))
-  expect selection.left_out == left_out.size
-  expect left_out.is_empty() or selection.worst.size == most
-  for named in selection.worst {
-    for other in left_out {
-      expect outcome.deciding_asset != other.asset
-      expect outcome.deciding_asset == named.asset
-        or (named.stall_ms, named.late_ms) >= (other.stall_ms, other.late_ms)
-    }
-  }
-}

@@ -4,10 +4,11 @@ import markup
 import ../outcome { Outcome, Setup }
 import ../proposal { Proposal }
 import ../report
+import ../shortlist
 import ../units { ms_text, speed_text }
 import ./callouts
 import ./frame { Frame }
-import ./late_list { Selection }
+import ./late_list
 import ./legend
 import ./plot
 import ./strips
@@ -97,7 +98,7 @@ fn draw_panel(
   most_names: Int,
 ) -> Panel {
   axes = Frame(setup, end_ms, outcome.drive)
-  named = late_list.select(outcome, most_names)
+  named = shortlist.select(outcome, most_names)
   plot_top = heading_height + if floor_ms is none { 0 } else { floor_line_height }
   strips_top = plot_top + frame.height + 44
   list_top = strips_top + strips.height + 8
@@ -108,7 +109,7 @@ fn draw_panel(
     svg.group("strips", strips.draw(axes, outcome), y: strips_top),
     svg.group("late-list", late_list.draw(axes, setup, outcome, named), y: list_top),
   ]
-  Panel { parts, height: list_top + named.height() }
+  Panel { parts, height: list_top + late_list.height(named) }
 }
 
 fn heading(setup: Setup, outcome: Outcome, floor_ms: i128?) -> List<Html> {
