@@ -27,6 +27,7 @@ data Options {
   names: NameCount = 16,         // how many late assets to name in each panel
   out: cli.File?,                // save the SVG here, and print a summary in its place
   reorder: cli.File?,            // save the list here, in order of need if that's better
+  top: NameCount?,               // list no more late assets than this for each drive in the summary
 }
 
 type Speeds = List<WrittenSpeed> where it.size > 0
@@ -39,7 +40,8 @@ Options is cli.Cli {
   loading_screen as "-l --loading-screen MS",
   names as "-n --names N",
   out as "-o --out FILE",
-  reorder as "--reorder FILE"
+  reorder as "--reorder FILE",
+  top as "--top N"
 }
 
 const exit_too_large: u8 = 1
@@ -144,10 +146,11 @@ fn write_results(options: Options, setup: Setup, outcomes: [Outcome], proposed: 
 
   // The summary would spoil a chart that went to the same place.
   if out is some(file) and not io.is_same_file(file, "/dev/stdout") {
-    io.with_stdout(add => add(report.summary(setup, outcomes, proposed)))
+    io.with_stdout(add => add(report.summary(setup, outcomes, proposed, options.top)))
   }
 }
 
+// Each of these has to be named, so --top doesn't cut this list.
 fn name_too_large(too_large: [Asset], buffer: ByteCount) -> u8 {
   for asset in too_large {
     sizes = "it's {size_text(asset.size)}, and the buffer holds {size_text(buffer)}"

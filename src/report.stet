@@ -2,6 +2,7 @@
 import unicode
 import ./outcome { Outcome, Setup }
 import ./proposal { Proposal }
+import ./shortlist
 import ./units { ms_text, rough_size_text, size_text, speed_text }
 
 pub fn describe(setup: Setup) -> Text {
@@ -25,8 +26,8 @@ pub fn describe_left_out(count: Int) -> Text {
   "and {count.with_noun("more late asset", "more late assets")}"
 }
 
-// A table that compares the drives, another for any proposal, and then every late asset on each.
-pub fn summary(setup: Setup, outcomes: [Outcome], proposed: Proposal?) -> Text {
+// A table that compares the drives, another for any proposal, and then the late assets on each.
+pub fn summary(setup: Setup, outcomes: [Outcome], proposed: Proposal?, most_rows: Int?) -> Text {
   var text = "{describe(setup)}\n\n{comparison(setup, outcomes)}"
   if proposed is some(proposal) {
     text.add("\n{order_table(outcomes, proposal)}")
@@ -36,7 +37,7 @@ pub fn summary(setup: Setup, outcomes: [Outcome], proposed: Proposal?) -> Text {
   for outcome in outcomes {
     if outcome.stalls.is_empty() { continue }
     text.add("\nLate at {speed_text(outcome.drive.speed)} with {loading_screen(setup)}:\n")
-    text.add(late_table(setup, outcome))
+    text.add(late_table(setup, outcome, most_rows))
   }
 
   text
@@ -70,13 +71,16 @@ fn order_table(given: [Outcome], proposal: Proposal) -> Text {
   unicode.format_table(rows, [:left, :right, :right, :right])
 }
 
-fn late_table(setup: Setup, outcome: Outcome) -> Text {
+fn late_table(setup: Setup, outcome: Outcome, most_rows: Int?) -> Text {
+  listing = shortlist.listing(outcome, most_rows)
   var rows: List<List<Text>> = [["needed at", "late by", "stall", "asset"]]
-  for late in outcome.late_assets() {
+  for late in listing.rows {
     asset = setup.assets[late.asset]
     stall = if late.stall_ms > 0 { ms_text(late.stall_ms) } else { "-" }
     rows.push([ms_text(asset.needed), ms_text(late.late_ms), stall, asset.name])
   }
 
-  unicode.format_table(rows, [:right, :right, :right])
+  var text = unicode.format_table(rows, [:right, :right, :right])
+  if listing.left_out > 0 { text.add("{describe_left_out(listing.left_out)}\n") }
+  text
 }
