@@ -46,13 +46,18 @@ test "drives are compared, and late assets are named" with scenarios {
   })
 }
 
+// Returns the summary's lines as the model words them, without commas or padding.
+fn plain_lines(summary: Str) -> List<Text> {
+  summary.replace(",", "").lines().map(line => line.words().list().join(" "))
+}
+
 fn expect_as_predicted(trial: Trial) {
   expected = model.predict(trial)
   options = "-d {trial.speed} -b {trial.buffer} -l {written_ms(trial.screen)}"
   with_tool(() => {
     run = run_command("- {options} -o c.svg", input: trial.csv())
     expect run.exit_code == 0 and run.stderr == ""
-    lines = run.stdout.replace(",", "").lines().map(line => line.words().list().join(" "))
+    lines = plain_lines(run.stdout)
     expect lines[3].ends_with("/s {expected.head_start} {expected.stall_count} {expected.set_by}")
     expect lines[min(7, lines.size)..] == expected.late_rows
 
@@ -992,4 +997,28 @@ test "--top has to be a whole number, at least 1" with scenarios {
     expect run.exit_code == 2 and run.stdout == "" and run.stderr.contains("--top")
     expect read_file("c.svg") is none
   })
+}
+
+fn expect_cut_as_predicted(trial: Trial, top: Int) {
+  expected = model.predict(trial)
+  options = "-d {trial.speed} -b {trial.buffer} -l {written_ms(trial.screen)} --top {top}"
+  with_tool(() => {
+    run = run_command("- {options} -o c.svg", input: trial.csv())
+    expect run.exit_code == 0 and run.stderr == ""
+    lines = plain_lines(run.stdout)
+    expect lines[3].ends_with("/s {expected.head_start} {expected.stall_count} {expected.set_by}")
+
+    rows = lines[min(7, lines.size)..]
+    expect rows == expected.top_rows(top)
+    expect rows.is_empty() or rows.any(row => row.ends_with(" {expected.set_by}"))
+  })
+}
+
+test "a table that's cut matches the model" (seed: u64, pick: u8) with scenarios {
+  trial = samples.varied(seed)
+  expect_cut_as_predicted(trial, 1 + Int(pick) % trial.rows.size)
+}
+
+test "it does so with every number at either of its limits" with scenarios {
+  expect_cut_as_predicted(samples.each_extreme(), each(1, Int.max_value()))
 }

@@ -59,6 +59,34 @@ pub fn predict(trial: Trial) -> Prediction {
   }
 }
 
+// Cuts the full table as --top does, going only by the text of its rows. A row stays if fewer than
+// `top` others go before it.
+pub fn Prediction.top_rows(self, top: Int) -> List<Text> {
+  all = positions(@late_rows.size)
+  kept = all.filter(at => all.count(other => @goes_before(other, at)) < top)
+  var lines = kept.map(at => @late_rows[at])
+  match all.size - kept.size {
+    0 => {}
+    1 => lines.push("and 1 more late asset")
+    rest => lines.push("and {rest} more late assets")
+  }
+
+  lines
+}
+
+fn Prediction.goes_before(self, at: Int, other: Int) -> Bool {
+  first = @harm_of(@late_rows[at])
+  second = @harm_of(@late_rows[other])
+  first > second or (first == second and at < other)
+}
+
+// A figure may not fit in an Int, so it's compared by its length, and then as text. "-" is before
+// any digit.
+fn Prediction.harm_of(self, row: Str) -> (Bool, (Int, Text), (Int, Text)) {
+  [_, _, late, _, stall, .., name] = row.words().list() else panic("a row has every column")
+  (name == @set_by, (stall.size, stall), (late.size, late))
+}
+
 // Plays the machine out. It starts whatever can start, and then skips to the next thing to finish.
 fn delivery_times(trial: Trial) -> List<Integer> {
   rows = trial.rows
