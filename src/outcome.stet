@@ -89,6 +89,19 @@ pub fn Outcome.stalled_ms(self) -> i128 {
 // A late asset has no stall of its own if play's wait for other assets covers its lateness.
 pub data LateAsset { asset: Size, late_ms: i128, stall_ms: i128, stall_start: Ticks? }
 
+// The first is needed earlier than the second, or at the same moment and is read earlier.
+pub spec fn Outcome.is_listed_before(self, first: LateAsset, second: LateAsset) -> Bool {
+  @deliveries.get(first.asset) is some(one)
+    and @deliveries.get(second.asset) is some(other)
+    and (one.needed, first.asset) < (other.needed, second.asset)
+}
+
+pub spec fn Outcome.is_in_play_order(self, late: [LateAsset]) -> Bool {
+  every later in 0..late.size {
+    every earlier in 0..later { @is_listed_before(late[earlier], late[later]) }
+  }
+}
+
 // Returns the late assets in the order that play needs them.
 pub fn Outcome.late_assets(self) -> List<LateAsset> {
   claim every asset, one in @deliveries {
@@ -101,10 +114,15 @@ pub fn Outcome.late_assets(self) -> List<LateAsset> {
       and rounds_up_to(one.delivered - @play_start - one.needed, @drive, entry.late_ms)
   }
 
+  claim @is_in_play_order(result)
+
   stall_starts = Map.of(@stalls, stall => (stall.asset, stall.from))
   var late = List<LateAsset>()
   for asset, delivery in @deliveries {
     invariant every entry in late { entry.asset < asset }
+    invariant every later in 0..late.size {
+      every earlier in 0..later { late[earlier].asset < late[later].asset }
+    }
 
     late_ms = @drive.ms_rounded_up(delivery.lateness(@play_start))
     if late_ms <= 0 { continue }
