@@ -86,11 +86,12 @@ pub fn deadlines(list: [Asset], links: [Links]) -> List<Milliseconds> {
       }
     }
 
-    // A name's entry is no later than any row that asks for it, and comes from one of them.
+    // A name's entry is no later than any row that asks for it.
     invariant every done in at..list.size {
       every asked in links[done].after { wanted_by.get(asked) is some(due) and due <= found[done] }
     }
 
+    // And it comes from one of them.
     invariant every asked, due in wanted_by {
       any done in at..list.size { links[done].after.has(asked) and found[done] == due }
     }

@@ -64,11 +64,7 @@ pub proof fn the_deciding_asset_is_never_cut(setup: Setup, drive: Drive, most: I
   outcome = setup.run_on(drive)
   late = outcome.late_assets()
   if late.size > 0 {
-    prove outcome.deliveries[late[0].asset].lateness(0) > outcome.play_start by {
-      prove late.count(entry => entry.asset == late[0].asset) > 0
-    }
-
-    prove outcome.head_start_ms > 0
+    prove outcome.deliveries[late[0].asset].lateness(0) > outcome.play_start
     prove outcome.deciding_asset is some(asset) and late.count(entry => entry.asset == asset) == 1
     prove late.any(entry => outcome.deciding_asset == entry.asset)
   }
