@@ -29,8 +29,8 @@
 14. No order that keeps the dependencies has a head start below the floor.
 15. The list is saved whole or not at all, and never to the chart's file or standard output. A run
     that exits with 1 or 2 writes neither file.
-16. A row that `--top` keeps has the same figures as without it, and the rows kept and the count left
-    out add up to all the late assets.
+16. A row that `--top` keeps has the same figures as without it, and the rows kept and the count
+    left out add up to all the late assets.
 17. The asset that sets the head start is never cut from a table of late assets.
 
 ## Other rules

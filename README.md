@@ -21,12 +21,14 @@ That saves the chart and prints this, followed by every late asset on each drive
 | `-d`, `--drive SPEED` | A drive's speed. Repeat it for panels side by side, on the same axes. |
 | `-b`, `--buffer SIZE` | The buffer's size. |
 | `-l`, `--loading-screen MS` | Show the stalls that a loading screen this long leaves. The default is none. |
-| `-n`, `--names N` | How many late assets each panel names. The default is 16. |
+| `-n`, `--names N` | How many late assets each panel of the chart names. The default is 16. |
 | `-o`, `--out FILE` | Save the SVG and print the summary. Without it, the SVG is printed. |
 | `--reorder FILE` | Save the list, in order of need if that's better. See below. |
+| `--top N` | The most late assets that the summary lists for each drive. See below. |
 
-It exits with 1 if assets are too large for the buffer, and names each. It exits with 2 for a wrong
-option or list, and with 3 if the output can't be written. A closed pipe ends it with 141.
+It exits with 1 if assets are too large for the buffer, and names each, even with `--top`. It exits
+with 2 for a wrong option or list, and with 3 if the output can't be written. A closed pipe ends it
+with 141.
 
 An `--out` or a `--reorder` that would replace the list is refused, with one limit. A list that's
 changed on its way to standard input, as by `sort`, can't be recognized, so either can replace the
@@ -55,6 +57,21 @@ over 9223372036854.775807 ms once it's rounded.
 
 The drive reads one asset at a time, once the buffer has room for all of it. One unpacker takes each
 asset when it's fully read. When that finishes, the asset is delivered and its room is free.
+
+## A shorter summary
+`--top N` cuts each drive's table of late assets to N rows, where N is a whole number, at least 1.
+It keeps the asset that sets the head start, then the longest stalls, and then those that are late
+by the most. Stalls of equal length go by lateness. Figures are compared as they're printed, and a
+tie goes to the row that's higher in the full table. The rows that are kept stay in their order, and
+a last line counts any that were left out:
+
+    Late at 100 MB/s with no loading screen:
+    needed at  late by   stall  asset
+         0 ms   500 ms  500 ms  hero
+       950 ms   650 ms   50 ms  storm
+    and 4 more late assets
+
+It doesn't change the tables that compare the drives, the verdict, the chart or the saved list.
 
 ## A better read order
 `--reorder FILE` saves the list in one order for all the drives, with the same header and rows and
@@ -122,6 +139,10 @@ Proved, for every run that returns:
   the head start there are none. With less, the loading screen and the stalls add up to it, once the
   total is rounded up.
 - **Late assets.** Each is found once, with its lateness rounded up, and no other is.
+- **The rows that `--top` keeps.** There are N, or all if there are fewer, and with the count left
+  out they add up to all the late assets. They have the full table's figures and order, and the
+  asset that sets the head start is always among them. None is cut while one that the rule above
+  ranks lower is kept. Printing the rows and the count is only tested.
 - **Shortfalls.** At every moment, the bytes that are needed, and the assets and bytes that are
   missing, are what a count of the assets gives. A column of the plot is picked for shading just
   when a shortfall falls in it, and its shading takes in the missing bytes and is at least 4 pixels
@@ -145,8 +166,10 @@ The proofs stop at those figures. The rest is only tested, mostly on lists that 
 scale, with odd speeds and fractions of a millisecond:
 - Reading the numbers in the list and the options, and printing the summary. The whole command is
   compared with a model in exact arithmetic, which also checks the stall that's listed for each
-  asset. Times are drawn in every spelling and compared with exact arithmetic too, and every unit is
-  tried in every mix of cases, wherever one can be written.
+  asset, and the tables that `--top` cuts. Times are drawn in every spelling and compared with exact
+  arithmetic too, and every unit is tried in every mix of cases, wherever one can be written.
+- That `--top` leaves the rest of the summary, the chart and the saved list alone. That has only
+  worked examples.
 - All that's drawn. The staircases, the shading, the strips, the late assets' bars and the lines
   from their labels are read back from the SVG, and compared with their true positions on its axes.
   So are the staircases of panels side by side. The room that's left for a name is compared with a
