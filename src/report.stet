@@ -74,7 +74,7 @@ fn order_table(given: [Outcome], proposal: Proposal) -> Text {
 fn late_table(setup: Setup, outcome: Outcome, most_rows: Int?) -> Text {
   listing = shortlist.listing(outcome, most_rows)
   var rows: List<List<Text>> = [["needed at", "late by", "stall", "asset"]]
-  for late in listing.rows {
+  for late in take listing.rows {
     asset = setup.assets[late.asset]
     stall = if late.stall_ms > 0 { ms_text(late.stall_ms) } else { "-" }
     rows.push([ms_text(asset.needed), ms_text(late.late_ms), stall, asset.name])
