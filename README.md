@@ -123,7 +123,8 @@ Each panel in the second also gives the floor.
   darker red. The asset that sets the head start is in bold.
 
 ## What's proved, and what's tested
-Proved, for every run that returns:
+These are proved for every run that finishes. They're about the figures that are worked out.
+Printing and drawing those figures is only tested.
 - **The head start.** With it no asset is late, and with any shorter one an asset is. The asset that
   sets it is the one that would be latest without it.
 - **Delivery.** An asset's bytes are delivered only after all of it is read and then unpacked, in
@@ -132,41 +133,43 @@ Proved, for every run that returns:
   neither the drive nor the unpacker waits longer than it has to.
 - **Assets that are too large.** Those picked out are exactly the ones larger than the buffer, in
   read order and with any repeats. A list that has one is never run.
-- **Bottlenecks.** The stretches run from zero to the last delivery, with no gaps or overlaps. Each
-  moment gets the bottleneck that the rule in NOTES.md gives it. In all, the buffer is blamed for
-  just the time that an unlimited one would save. Neither stage is blamed while it stands idle.
+- **Bottlenecks.** Every moment up to the last delivery has exactly one, by the rule in NOTES.md. In
+  all, the buffer is blamed for just the time that an unlimited one would save. Neither the drive
+  nor the unpacker is blamed while it stands idle. But the chart shows only the main bottleneck in
+  each column of pixels, so many short waits for the buffer may show no amber at all.
 - **Stalls.** Play stalls just when it reaches an asset that's missing, and until that arrives. With
-  the head start there are none. With less, the loading screen and the stalls add up to it, once the
-  total is rounded up.
-- **Late assets.** Each is found once, with its lateness rounded up, and no other is.
+  the head start there are none. A shorter loading screen and its stalls add up to the head start,
+  once their sum is rounded up.
+- **Late assets.** Each is found once, with its lateness rounded up, and no other is. The stall
+  that's listed beside each is only tested.
 - **The rows that `--top` keeps.** There are N, or all if there are fewer, and with the count left
   out they add up to all the late assets. They have the full table's figures and order, and the
-  asset that sets the head start is always among them. None is cut while one that the rule above
-  ranks lower is kept. Printing the rows and the count is only tested.
-- **Shortfalls.** At every moment, the bytes that are needed, and the assets and bytes that are
-  missing, are what a count of the assets gives. A column of the plot is picked for shading just
-  when a shortfall falls in it, and its shading takes in the missing bytes and is at least 4 pixels
-  deep. That takes the scales as given: turning times and bytes into pixels is only tested.
+  asset that sets the head start is always among them. The rest are chosen from the full table's
+  figures, by the rule in "A shorter summary".
+- **Shortfalls.** At every moment, the bytes that play needs are counted correctly, and so are the
+  assets and bytes that are missing. A column of pixels is picked for shading just when a shortfall
+  falls in it. Its shading covers the missing bytes, and is at least 4 pixels deep. Turning times
+  and bytes into pixels is only tested.
 - **Rounding a time.** Its digits and exponent give the nearest nanosecond, with a half going up,
   and it's too long just when that's over the limit. Picking the sign, the digits and the exponent
   out of the text is only tested.
 - **Names.** A name that's been read has no control character, line break or direction mark, and
   nothing that XML forbids.
-- **The order to save.** It has every row exactly once, and each after all that it depends on. The
-  order by need goes by the deadlines above, with ties as given. It's taken just when it shortens a
-  head start and lengthens none, and its figures are those of running the assets in that order.
-  Reading the `after` column, and writing the rows to the file, are only tested.
-- **The floor.** It's what the rule above gives, and no order that keeps the dependencies has a
-  shorter head start, with any buffer.
+- **The order to save.** It has every row exactly once, and each after all that it depends on. A new
+  order is taken just when it shortens a head start and lengthens none, and running it gives the
+  head starts that were reported. The new order should be the order by need, but that's only tested,
+  as are reading the `after` column and writing the rows to the file.
+- **The floor.** No order that keeps the dependencies has a shorter head start, with any buffer.
+  It's only tested that the floor is as high as the rule in "A better read order" makes it.
 
 It's also proved that finding the deliveries, the head start, the bottlenecks and the stalls can't
 overflow or panic, for any list, speed, buffer and loading screen that's accepted.
 
-The proofs stop at those figures. The rest is only tested, mostly on lists that are drawn at every
-scale, with odd speeds and fractions of a millisecond:
+The rest is only tested, mostly on random lists at every scale, with odd speeds and fractions of a
+millisecond:
 - Reading the numbers in the list and the options, and printing the summary. The whole command is
   compared with a model in exact arithmetic, which also checks the stall that's listed for each
-  asset, and the tables that `--top` cuts. Times are drawn in every spelling and compared with exact
+  asset, and the tables that `--top` cuts. Times are tried in every spelling and compared with exact
   arithmetic too, and every unit is tried in every mix of cases, wherever one can be written.
 - That `--top` leaves the rest of the summary, the chart and the saved list alone. That has only
   worked examples.
