@@ -61,3 +61,54 @@ committed code has none of them, but README.md has to call these parts tested:
 - `Proposal.new` takes the order as given for the order by need, on lists of over 1,000 rows.
 - `jobs_for` gives the floor each asset's own need in place of its deadline, which can lower it.
 - `Outcome.late_assets` gives each stall's start as its length, which `--top` then ranks by.
+
+## 2027-01-08, a second review, of 7a82688
+
+### Bugs
+No new bug was found. Bug 1 above is still there.
+
+### For the owner to decide
+These go on from the seven above. In them, list.csv is bug 1's list.
+
+8. **The play strip can show a freeze that's 100 times too long.** With point 6's list, play stalls
+   for 31 ms in all, as the heading says. But each stall gets a whole column, so the strip is solid
+   red for 3 seconds. Should a column show how much of it is stalled?
+9. **A short shortfall is all but invisible on the plot,** though NOTES.md says that the smallest is
+   "large enough to see". Take `world,500MB,0,9000` and `hero,1MB,0,5000`, at `-d 100MB/s -b 1GB`.
+   The shading is 1 by 4 pixels below the time axis, where it looks like a tick. The label and the
+   play strip do show it. The "with head start" strip has no loading screen at all for its 10 ms.
+10. **The chart says "which no order can beat" of a floor that another order beats.** Take
+    `c,50MB,0,9000,`, `b,100MB,0,5000,` and `a,1MB,0,0,b`, at `-d 100MB/s -b 1GB` with `--reorder`.
+    The floor is 1,010 ms, and the order a, b, c gets 10 ms. README.md adds "that keeps the
+    dependencies", but the chart's reader can't tell that one dependency costs nearly all of it.
+11. **A second `-b` replaces the first without a word,** where a second `-d` adds a panel. With
+    `examples/harbor.csv -d 80MB/s -b 192MB -d 150MB/s -b 1GB`, meant as two consoles, the first gets
+    3,460 ms, and needs 5,230 ms. The heading does give the 1 GB. Should this be refused?
+12. **A chart that's printed can spoil the list.** `tmp/main list.csv -d 100MB/s -b 1GB >> list.csv`
+    exits with 0, and the list can't be read until the SVG is cut off it. With `-o /dev/stdout` as
+    well, it's refused.
+13. **A name with `;` isn't always refused in `after`,** where README.md says that it can't be used.
+    If there are rows named `x`, `y` and `x;y`, then `x;y` means the first two, and the row that asks
+    for it can be saved ahead of the third.
+14. **A size with too many digits is told that it "must be a size".** An example is
+    `1.17737483978271484375MiB`. Times may have any number of places, and no page gives this limit.
+
+### What was tried
+The first review checked the printed figures, so this one looked mostly at the chart, and at what
+goes on around a run. Nothing else went wrong in any of this:
+- 2,000 random charts at many scales, 1,209 of them with two rows, read back against a new exact
+  model: the axes' labels, all three staircases, the columns that are shaded or stalled, the
+  headings' times, and no amber where the buffer costs nothing. Reordering each saved list again
+  changed nothing.
+- 400 of those in a browser, with every text measured. None overlapped another or left the page.
+  Charts with Hebrew, Arabic, markup and long paths in their names were looked at too.
+- Readers that wait for up to 70 seconds, on the summary, on the saved list and on half a million
+  assets that are too large, and a list that pauses as long on its way in. No line was lost.
+- 150 runs sent a signal at a random moment, four runs at once on the same outputs, a list replaced
+  during its run, and a limit on file size. Each file was whole, either old or new.
+- Outputs named with `/./`, a last `/` or bytes that aren't UTF-8, or sent to pipes and descriptors.
+- 20,000 sizes with fractions, against exact arithmetic, bits hidden by spaces or line ends, times
+  of a million digits, and headings that are blank or differ only in case.
+- 200,000 columns, 150,000 names in one `after`, 4.5 million dependencies, and names of 100,000
+  joined emoji or more accents. Each took under a second. Half a million assets on 20 drives, with
+  `--reorder`, took 26 seconds and 1.4 GB.
