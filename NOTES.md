@@ -1,10 +1,7 @@
 # Notes
 
 ## Open questions about the spec
-- Should `--top` cut the list of assets that are too large for the buffer? Its ticket says that "no
-  list of assets that the command prints as text" names more than N. But rule 4 says that every one
-  is named, and the ticket doesn't mention that rule or that list. So the rule is kept, and the list
-  is never cut. If it should be, rule 4 has to change, and say which assets stay.
+None.
 
 ## Rules that must always hold
 1. With the reported head start, no asset is late. With a millisecond less, one is.
