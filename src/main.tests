@@ -558,6 +558,34 @@ test "the saved list never replaces the list, however it's given" with scenarios
   })
 }
 
+const two_rows = header + "b,100MB,0,5000\na,1MB,0,0\n"
+
+test "a list that's named as an ordinary file may be saved over a copy of it" with scenarios {
+  summary = """
+    2 assets, 101 MB in all, through a buffer of 1 GB
+
+    drive     head start  stalls  set by
+    100 MB/s    1,010 ms       1  a
+
+    drive     as given  by need  floor
+    100 MB/s  1,010 ms    10 ms  10 ms
+    Saved the order by need.
+
+    Late at 100 MB/s with no loading screen:
+    needed at   late by     stall  asset
+         0 ms  1,010 ms  1,010 ms  a
+
+    """
+  with_tool(() => {
+    write_file("list.csv", two_rows)
+    write_file("copy.csv", two_rows)
+    expect run_command("list.csv -d 100MB/s -b 1GB -o chart.svg --reorder copy.csv")
+      == CommandResult { stdout: summary }
+    expect read_file("list.csv") == two_rows
+    expect read_file("copy.csv") == rows_in_order(two_rows, [1, 0])
+  })
+}
+
 test "it doesn't share the chart's file, whether or not that exists" with scenarios {
   saved = each("c.svg", "./c.svg")
   with_tool(() => {
