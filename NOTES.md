@@ -13,9 +13,9 @@ None.
 6. Every moment of loading has exactly one bottleneck, and it's never a stage that's standing idle.
 7. No asset's name can break the chart or the terminal.
 8. No list or option that's accepted makes the arithmetic overflow.
-9. Neither the chart nor the saved list replaces a list that's given by name, or that reaches
-   standard input unchanged. A list that's changed on its way there, as by `sort`, can't be
-   recognized, so `--out` or `--reorder` can replace the file that it came from.
+9. No `--out` or `--reorder` replaces a list that reached the command unchanged, however it got
+   there. A list that's changed on its way, as by `sort`, can't be recognized, so either can replace
+   the file that it came from.
 10. A unit with a capital first and a small `b` last never gives a chart.
 11. A time that's accepted is read to within half a nanosecond of what was written, however it's
     spelled.
@@ -59,8 +59,8 @@ None.
 - The smallest shortfall or stall is still drawn large enough to see. A column of pixels with several
   bottlenecks takes the color of the one that has most of it.
 - The time axis ends at about twice the longest load or loading screen, if play goes on past that.
-- If the list comes on standard input, neither `--out` nor `--reorder` may name a file that holds
-  exactly the same text.
+- A list that's named by a descriptor, as `/dev/stdin` or `/dev/fd/3`, is protected as one from a
+  pipe is, even if the shell opened it from a file. A link to an ordinary file counts as that file.
 - If `--out` leads to standard output, as `/dev/stdout` does, the summary is left out.
 - In `after`, as in every other column, the spaces that are ignored are spaces and tabs. Names that
   differ only in case, or in control characters that are all shown as �, are different names.

@@ -30,9 +30,11 @@ It exits with 1 if assets are too large for the buffer, and names each, even wit
 with 2 for a wrong option or list, and with 3 if the output can't be written. A closed pipe ends it
 with 141.
 
-An `--out` or a `--reorder` that would replace the list is refused, with one limit. A list that's
-changed on its way to standard input, as by `sort`, can't be recognized, so either can replace the
-file that it came from.
+An `--out` or a `--reorder` that would replace the list is refused. If the list comes on standard
+input or through any pipe, under any name, that means every file that holds exactly the same text.
+One that's named as an ordinary file may be saved over a separate copy of itself. A list that's
+changed on its way in, as by `sort`, can't be recognized, so either option can replace the file that
+it came from.
 
 ## The list
 It's a CSV file in read order, or `-` for standard input. Other columns are ignored, but no two
@@ -178,8 +180,8 @@ millisecond:
   So are the staircases of panels side by side. The room that's left for a name is compared with a
   browser's widths for the Latin, Greek and Russian alphabets. The rest of the layout has only
   worked examples.
-- That a chart is saved whole or not at all, and not over a list that's given by name or that reaches
-  standard input unchanged.
+- That a chart is saved whole or not at all, and not over a list that reaches the command unchanged,
+  whether by name, on standard input, or through a pipe, a descriptor or a here-string.
 - The saved list. The command's order, table and verdict are compared with the model, on lists with
   dependencies and repeated names, and the saved list is then run and gets the head starts that were
   reported. Every cell keeps its text. It's saved whole or not at all, and never to the list, the

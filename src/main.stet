@@ -133,11 +133,24 @@ fn is_same_output(first: Path, second: Path) -> Bool {
 }
 
 fn would_replace_list(options: Options, list: Str, out: Path) -> Bool {
-  if options.list.path() is some(input) { return io.is_same_file(input, out) }
+  if options.list.path() is some(input) {
+    if io.is_same_file(input, out) { return true }
+    if is_ordinary_file(input) { return false }
+  }
 
-  // A pipe doesn't say which file it was filled from, so that's known by what it holds.
+  // A pipe or a descriptor doesn't say which file it was filled from, so that's known by what it
+  // holds.
   found = io.stat(out) else return false
   found.kind is :file and found.size == list.size and io.read(out) == list.bytes
+}
+
+const descriptor_prefixes: List<Text> = ["/dev/stdin", "/dev/fd/", "/proc/"]
+
+// A shell may pass a here-document in a file that it has already removed, which has no links.
+fn is_ordinary_file(path: Path) -> Bool {
+  if descriptor_prefixes.any(prefix => "{path}".starts_with(prefix)) { return false }
+  found = file_details.metadata(path, follow: true) else return false
+  found.kind is :file and found.links > 0
 }
 
 fn write_results(options: Options, setup: Setup, outcomes: [Outcome], proposed: Proposal?) {
