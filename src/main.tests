@@ -263,6 +263,48 @@ test "a wrong option is refused by name" with scenarios {
 }
 
 const header = "name,size,unpack_ms,needed_ms\n"
+const two_rows = header + "b,100MB,0,5000\na,1MB,0,0\n"
+
+test "a second buffer or loading screen is refused" with scenarios {
+  (options, name) = each(
+    ("-d 80MB/s -b 192MB -d 150MB/s --buffer 1GB", "--buffer"),
+    ("-d 100MB/s -b 1GB --loading-screen 500 --loading-screen 500", "--loading-screen"),
+  )
+  with_tool(() => {
+    write_file("list.csv", two_rows)
+    expect run_command("list.csv {options} -o chart.svg")
+      == refusal(2, "{name} was given twice (see --help)")
+    expect read_file("chart.svg") is none
+  })
+}
+
+test "only --drive may be repeated, in any spelling and with any value" with scenarios {
+  (short, long) = each(
+    ("-d", "--drive"),
+    ("-b", "--buffer"),
+    ("-l", "--loading-screen"),
+    ("-n", "--names"),
+    ("-o", "--out"),
+    ("--reorder", "--reorder"),
+    ("--top", "--top"),
+  )
+
+  // These values suit every option, as a number or as a file's name.
+  repeats = "{each(short, long)} 7 {each("{short} ", "{long} ", "{long}=")}{each(7, 8)}"
+  others = [("--drive", "1"), ("--buffer", "1"), ("--out", "c.svg"), ("--reorder", "new.csv")]
+    .filter(((name, _)) => name != long)
+    .map(((name, value)) => "{name} {value}")
+  with_tool(() => {
+    run = run_command("- {repeats} {others.join(" ")}", input: header + "a,1,0,0")
+    if long == "--drive" {
+      expect run.exit_code == 0 and run.stdout.count("\nLate at ") == 2
+    } else {
+      expect run == refusal(2, "{long} was given twice (see --help)")
+      expect ["7", "8", "c.svg", "new.csv"].all(file => read_file(file) is none)
+    }
+  })
+}
+
 const bits = "looks like bits, but bytes are wanted, as in MB or MiB"
 
 test "a speed or a size in bits is refused, and makes no chart" with scenarios {
@@ -557,8 +599,6 @@ test "the saved list never replaces the list, however it's given" with scenarios
     expect read_file("level.csv") == level and read_file("c.svg") is none
   })
 }
-
-const two_rows = header + "b,100MB,0,5000\na,1MB,0,0\n"
 
 test "a list that's named as an ordinary file may be saved over a copy of it" with scenarios {
   summary = """
