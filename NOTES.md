@@ -29,6 +29,7 @@ None.
 16. A row that `--top` keeps has the same figures as without it, and the rows kept and the count
     left out add up to all the late assets.
 17. The asset that sets the head start is never cut from a table of late assets.
+18. No option's value is silently replaced by another.
 
 ## Other rules
 - The buffer is for staging, between the drive and the unpacker. An asset takes room for its whole

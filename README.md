@@ -26,6 +26,9 @@ That saves the chart and prints this, followed by every late asset on each drive
 | `--reorder FILE` | Save the list, in order of need if that's better. See below. |
 | `--top N` | The most late assets that the summary lists for each drive. See below. |
 
+Only `--drive` may be repeated. Any other of these that's given twice is refused, even with the same
+value.
+
 It exits with 1 if assets are too large for the buffer, and names each, even with `--top`. It exits
 with 2 for a wrong option or list, and with 3 if the output can't be written. A closed pipe ends it
 with 141.
@@ -173,6 +176,7 @@ millisecond:
   compared with a model in exact arithmetic, which also checks the stall that's listed for each
   asset, and the tables that `--top` cuts. Times are tried in every spelling and compared with exact
   arithmetic too, and every unit is tried in every mix of cases, wherever one can be written.
+- That an option that's given twice is refused. Each is tried in both of its spellings.
 - That `--top` leaves the rest of the summary, the chart and the saved list alone. That has only
   worked examples.
 - All that's drawn. The staircases, the shading, the strips, the late assets' bars and the lines

@@ -49,7 +49,7 @@ const exit_bad_input: u8 = 2
 const exit_output_lost: u8 = 3
 
 fn main() -> u8 {
-  options = cli.read<Options>("loadchart") catch e { return cli.report(e) }
+  options = cli.read<Options>("loadchart", reject_repeats: true) catch e { return cli.report(e) }
   text = read_list(options.list.path()) catch e { return complain(exit_bad_input, "{e}") }
   list = assets.parse(text) catch e { return complain(exit_bad_input, "{e}") }
   clash = find_clash(options, text) catch e { return complain(exit_output_lost, "{e}") }
