@@ -305,6 +305,29 @@ test "only --drive may be repeated, in any spelling and with any value" with sce
   })
 }
 
+test "the chart gives the buffer's cost, and the summary doesn't" with scenarios {
+  list = header + "grass,1MB,8,0\nrock,1MB,8,0\nsand,1MB,8,0\n"
+  summary = """
+    3 assets, 3 MB in all, through a buffer of 1 MB
+
+    drive     head start  stalls  set by
+    100 MB/s       54 ms       1  sand
+
+    Late at 100 MB/s with no loading screen:
+    needed at  late by  stall  asset
+         0 ms    18 ms      -  grass
+         0 ms    36 ms      -  rock
+         0 ms    54 ms  54 ms  sand
+
+    """
+  with_tool(() => {
+    expect run_command("- -d 100MB/s -b 1MB -o c.svg", input: list)
+      == CommandResult { stdout: summary }
+    picture = read_file("c.svg") else panic("it was saved")
+    expect picture.contains(">The buffer adds 16 ms to the load<")
+  })
+}
+
 const bits = "looks like bits, but bytes are wanted, as in MB or MiB"
 
 test "a speed or a size in bits is refused, and makes no chart" with scenarios {

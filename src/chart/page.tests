@@ -1,7 +1,7 @@
 import ../dependencies { Links }
 import ../samples { Level, PlayTime, listed }
 import ../ticks { Drive }
-import ./reading { bars, between, groups, paths, words }
+import ./reading { bars, between, groups, paths, pixels_by_column, words }
 
 fn chart(
   rows: Str,
@@ -37,6 +37,24 @@ test "each stretch has its bottleneck's color" {
 test "stretches that are thinner than a pixel show the commonest bottleneck" {
   rows = List.filled(2000, "a,1,9,0").join(" ")
   expect bars(chart(rows, buffer: 1), "bottleneck") == ["green 0..440"]
+}
+
+fn tiles(count: Int, buffer: Int) -> Text {
+  chart(List.filled(count, "tile,1MB,8,0").join(" "), [100_000_000], buffer)
+}
+
+test "many short waits for the buffer take their share of the strip" {
+  // Each tile is read for 10 ms, and then holds up the next for 8.
+  pixels = pixels_by_column(tiles(3000, 1_000_000), "bottleneck").flat_map(column => column)
+  expect (9 * pixels.count(color => color is :amber) - 4 * pixels.size).abs() < pixels.size / 4
+  expect not bars(tiles(3000, 2_000_000), "bottleneck").any(bar => bar.starts_with("amber"))
+}
+
+test "a panel says what the buffer adds to the load, unless that's nothing" {
+  expect words(groups(tiles(3000, 1_000_000), "heading"))[4..]
+    == ["The buffer adds 23,992 ms to the load"]
+  expect not tiles(3000, 2_000_000).contains("The buffer adds")
+  expect words(chart("a,1,0.000001,0 b,1,0,0", buffer: 1)).has("The buffer adds 1 ms to the load")
 }
 
 test "a shortfall is shaded from the need until the delivery" {

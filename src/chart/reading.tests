@@ -22,14 +22,16 @@ pub fn paths(picture: Str, group: Str) -> List<Text> {
   between(groups(picture, group), " d='", "'")
 }
 
-pub data Bar { color: svg.Color, left: Int, right: Int }
+pub data Bar { color: svg.Color, left: Int, right: Int, top: Int, bottom: Int }
 
 pub fn rectangles(contents: Str) -> List<Bar> {
   between(contents, "<path d='M", "/>").map(bar => {
     color = svg.Color.all.first_where(one => bar.contains(one.hex)) else panic("it has a color")
     left = bar.cut(' ').0.to_int() else panic("it has an x")
     width = between(bar, "h", "v")[0].to_int() else panic("it has a width")
-    Bar { color, left, right: left + width }
+    top = between(bar, " ", "h")[0].to_int() else panic("it has a y")
+    height = between(bar, "v", "H")[0].to_int() else panic("it has a height")
+    Bar { color, left, right: left + width, top, bottom: top + height }
   })
 }
 
@@ -38,15 +40,29 @@ pub fn bars(picture: Str, group: Str) -> List<Text> {
   rectangles(groups(picture, group)).map(bar => "{bar.color.name} {bar.left}..{bar.right}")
 }
 
-// Returns a strip's color in each column, as far as it goes.
-pub fn colors_by_column(picture: Str, strip: Str) -> List<svg.Color> {
-  var colors = List<svg.Color>()
+// Returns a strip's 12 pixels in each column, from the top, as far as it goes. It fails if there's
+// a gap or an overlap, or a rectangle of no size.
+pub fn pixels_by_column(picture: Str, strip: Str) -> List<List<svg.Color>> {
+  var columns = List<List<svg.Color>>()
   for bar in rectangles(groups(picture, strip)) {
-    expect bar.left == colors.size < bar.right
-    colors.grow_to(bar.right, bar.color)
+    expect bar.left < bar.right
+    if columns.size < bar.right { columns.grow_to(bar.right, []) }
+    for edit pixels in columns[bar.left..bar.right] {
+      expect bar.top == pixels.size < bar.bottom
+      pixels.grow_to(bar.bottom, bar.color)
+    }
   }
 
-  colors
+  expect columns.all(pixels => pixels.size == 12)
+  columns
+}
+
+// This is for a strip that has one color in each column.
+pub fn colors_by_column(picture: Str, strip: Str) -> List<svg.Color> {
+  pixels_by_column(picture, strip).map(pixels => {
+    expect pixels.all(color => color == pixels[0])
+    pixels[0]
+  })
 }
 
 pub fn words(picture: Str) -> List<Text> {
