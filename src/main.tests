@@ -1,5 +1,6 @@
 // These tests run the real main on a simulated machine.
 import server/scenarios { CommandResult, read_file, run_command, start_command, write_file }
+import ./chart/reading { between }
 import ./chart/strict_xml
 import ./model
 import ./samples { LinkedTrial, Trial, written_ms }
@@ -51,6 +52,16 @@ fn plain_lines(summary: Str) -> List<Text> {
   summary.replace(",", "").lines().map(line => line.words().list().join(" "))
 }
 
+// There's a trial for each of the chart's panels.
+fn expect_buffer_costs(picture: Str, trials: [Trial]) {
+  panels = between(picture.replace(",", ""), "<g class='panel'", "<g class='row-title'")
+  expect panels.size == trials.size
+  for at, panel in panels {
+    said = between(panel, ">The buffer adds ", " to the load<")
+    expect said.size <= 1 and said.first() == model.buffer_cost(trials[at])
+  }
+}
+
 fn expect_as_predicted(trial: Trial) {
   expected = model.predict(trial)
   options = "-d {trial.speed} -b {trial.buffer} -l {written_ms(trial.screen)}"
@@ -64,6 +75,7 @@ fn expect_as_predicted(trial: Trial) {
     picture = (read_file("c.svg") else panic("it was saved")).replace(",", "")
     expect picture.contains(">Head start {expected.head_start}<")
     expect picture.contains(" {expected.stalled} in all<") == (expected.stall_count > 0)
+    expect_buffer_costs(picture, [trial])
   })
 }
 
@@ -866,6 +878,12 @@ fn expect_reordered_as_predicted(linked: LinkedTrial, speeds: [Int]) {
 
     picture = read_file("c.svg") else panic("it was saved")
     expect strict_xml.elements(picture).any(one => one.text == "By need") == is_taken
+    orders: List<Trial> = if is_taken { [trial, Trial { ..trial, rows }] } else { [trial] }
+    expect_buffer_costs(picture, orders.flat_map(one => speeds.map(speed => Trial {
+      ..one,
+      speed,
+    })))
+
     expect run_command("- {options}", input: list).exit_code == 0
     expect (read_file("c.svg") == picture) != is_taken
 

@@ -87,6 +87,14 @@ fn Prediction.harm_of(self, row: Str) -> (Bool, (Int, Text), (Int, Text)) {
   (name == @set_by, (stall.size, stall), (late.size, late))
 }
 
+// How much sooner the last asset would be delivered with an unlimited buffer, if at all.
+pub fn buffer_cost(trial: Trial) -> Text? {
+  last = trial.rows.size - 1
+  unlimited = Trial { ..trial, buffer: trial.rows.sum(row => row.size) }
+  cost = delivery_times(trial)[last].sub(delivery_times(unlimited)[last])
+  if cost.is_zero() { none } else { reported(trial, cost) }
+}
+
 // Plays the machine out. It starts whatever can start, and then skips to the next thing to finish.
 fn delivery_times(trial: Trial) -> List<Integer> {
   rows = trial.rows

@@ -36,6 +36,17 @@ pub fn listed(rows: Str) -> List<Asset> {
 pub data Trial { rows: List<TrialRow>, speed: Int, buffer: Int, screen: Int }
 pub data TrialRow { size: Int, unpack: Int, needed: Int }
 
+// A level's round numbers often fall just on the edge or the middle of a column of pixels.
+pub fn Level.trial(self, screen_ms: Int = 0) -> Trial {
+  rows = @sketches.map(one => TrialRow {
+    size: one.size,
+    unpack: one.unpack_ms * 1_000_000,
+    needed: one.needed_ms * 1_000_000,
+  })
+
+  Trial { rows, speed: slow_drive.speed, buffer: @buffer(), screen: screen_ms * 1_000_000 }
+}
+
 // Draws a trial at any scale that's allowed. Most often the reads, the unpacking and the needs take
 // about as long as each other, so that any of them can decide the outcome.
 pub fn varied(seed: u64) -> Trial {

@@ -1,4 +1,5 @@
 // Reads a chart back from its SVG.
+import big { Integer }
 import ../assets
 import ../dependencies
 import ../outcome { Outcome, Setup }
@@ -63,6 +64,18 @@ pub fn colors_by_column(picture: Str, strip: Str) -> List<svg.Color> {
     expect pixels.all(color => color == pixels[0])
     pixels[0]
   })
+}
+
+// Returns the color of the delivered staircase in each column, until loading ends.
+pub fn staircase_colors(picture: Str) -> List<svg.Color> {
+  var colors = List<svg.Color>()
+  for line in between(groups(picture, "delivery"), "<path d='M", "/>") {
+    color = svg.Color.all.first_where(one => line.contains(one.hex)) else panic("it has a color")
+    right = line.cut('\'').0.cut_last('H').1?.to_int() else panic("it ends with an x")
+    if color is not :idle { colors.grow_to(right, color) }
+  }
+
+  colors
 }
 
 pub fn words(picture: Str) -> List<Text> {
@@ -147,6 +160,29 @@ pub fn Drawn.x(self, time: Ticks) -> F64 {
 }
 
 pub fn Drawn.y(self, bytes: Int) -> F64 { 280.0 - F64(bytes) / @top_bytes * 280.0 }
+
+// A column's length in time. It's exact, since it's in 440ths of a tick.
+pub fn Drawn.column_time(self) -> Integer {
+  last_ms = Integer.from_float(@last_ms) else panic("the axis has an end")
+  last_ms.mul_int(@outcome.drive.speed).mul_int(1_000_000)
+}
+
+// How much of these spans falls in column x, in the same unit. The last column takes anything
+// that's past the end.
+pub fn Drawn.time_in(self, x: Int, spans: [(Ticks, Ticks)]) -> Integer {
+  var total = Integer.from_int(0)
+  for (from, to) in spans {
+    if @x(to) < F64(x - 1) or @x(from) > F64(x + 2) { continue }
+    left = @column_time().mul_int(x)
+    right = @column_time().mul_int(x + 1)
+    var start = Integer.from_i128(from).mul_int(440), end = Integer.from_i128(to).mul_int(440)
+    if start.compare(left) < 0 { start = left }
+    if end.compare(right) > 0 and x < 439 { end = right }
+    if start.compare(end) < 0 { total = total.add(end.sub(start)) }
+  }
+
+  total
+}
 
 // A time from `start` to `end` has to mark a column if it covers the column's middle, or if its
 // start rounds to that column. It may do so if it comes within rounding of that.

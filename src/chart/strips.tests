@@ -1,6 +1,8 @@
 import ../bottlenecks { Bottleneck }
-import ../samples
-import ./reading { colors_by_column, may_mark, must_mark, slack }
+import ../samples { Level }
+import ./reading {
+  Drawn, colors_by_column, may_mark, must_mark, pixels_by_column, slack, staircase_colors,
+}
 
 test "the play strips show the loading screen and the stalls where they fall" (seed: u64) {
   chart = reading.drawn(samples.varied(seed))
@@ -26,34 +28,58 @@ fn shows_screen_until(end: F64, x: Int, color: svg.Color) -> Bool {
   (color is :ink and middle <= end + slack) or (color is :grid and middle >= end - slack)
 }
 
-test "each column of loading has the color of the bottleneck that has most of it" (seed: u64) {
-  chart = reading.drawn(samples.varied(seed))
-  colors = colors_by_column(chart.picture, "bottleneck")
+const top_to_bottom: [(Bottleneck, svg.Color); 3] = [
+  (:drive, :blue),
+  (:unpacking, :green),
+  (:buffer, :amber),
+]
+
+fn expect_bottlenecks_shown(chart: Drawn) {
+  columns = pixels_by_column(chart.picture, "bottleneck")
+  staircase = staircase_colors(chart.picture)
   end = chart.outcome.last_delivery()
-  expect colors.is_empty() == (end == 0)
+  expect columns.is_empty() == (end == 0) and staircase.size == columns.size
   if end > 0 {
-    expect (F64(colors.size) - max(chart.x(end), 1.0)).abs() <= 0.5 + slack
+    expect (F64(columns.size) - max(chart.x(end), 1.0)).abs() <= 0.5 + slack
   }
 
-  for x, color in colors {
-    shown: Bottleneck = match color {
-      :blue => :drive
-      :green => :unpacking
-      :amber => :buffer
-      else => panic("a bottleneck has one of three colors")
+  spans = top_to_bottom.map(((kind, _)) => {
+    chart.outcome.stretches.filter(one => one.bottleneck == kind).map(one => (one.from, one.to))
+  })
+
+  for x, pixels in columns {
+    loading = chart.time_in(x, [(0, end)])
+    shares = spans.map(blamed => {
+      chart.time_in(x, blamed).divide_to_float(loading) else panic("the column has some loading")
+    })
+
+    var in_order = List<svg.Color>()
+    for at, (_, color) in top_to_bottom {
+      height = pixels.count(pixel => pixel == color)
+      expect (F64(height) - 12.0 * shares[at]).abs() <= 1.0
+      expect height == 0 or shares[at] > 0.0
+      in_order.grow_by(height, color)
     }
 
-    share = share_of(chart, x, shown)
-    expect share > 0.0 and Bottleneck.all.all(other => share_of(chart, x, other) <= share + slack)
+    expect pixels == in_order
+
+    main = top_to_bottom.find_where(((_, color)) => color == staircase[x])
+      else panic("a bottleneck has one of three colors")
+    expect shares.all(share => share <= shares[main] + slack)
   }
 }
 
-fn share_of(chart: reading.Drawn, x: Int, bottleneck: Bottleneck) -> F64 {
-  var share = 0.0
-  for stretch in chart.outcome.stretches {
-    if stretch.bottleneck != bottleneck { continue }
-    share += max(min(chart.x(stretch.to), F64(x + 1)) - max(chart.x(stretch.from), F64(x)), 0.0)
-  }
+test "the strip splits each column by its bottlenecks, and the staircase has the main one" (
+  seed: u64,
+) {
+  expect_bottlenecks_shown(reading.drawn(samples.varied(seed)))
+}
 
-  share
+test "they do so with round numbers" (level: Level) {
+  expect_bottlenecks_shown(reading.drawn(level.trial()))
+}
+
+test "they do so with every number at a limit, beside the slowest drive" {
+  trial = samples.each_extreme()
+  for chart in reading.panels(trial, [trial.speed, 1]) { expect_bottlenecks_shown(chart) }
 }
