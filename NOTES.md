@@ -57,8 +57,9 @@ None.
   asset's unpacking goes to unpacking.
 - A panel that can't name every late asset prefers the one that sets the head start, then the longest
   stalls, and then the latest assets. It says how many it left out.
-- The smallest shortfall or stall is still drawn large enough to see. A column of pixels with several
-  bottlenecks takes the color of the one that has most of it.
+- The smallest shortfall or stall is still drawn large enough to see.
+- A bottleneck's share of a column is rounded to whole pixels, so one that's under a pixel may not be
+  drawn. The strip ends at the column's edge that's nearest to the last delivery.
 - The time axis ends at about twice the longest load or loading screen, if play goes on past that.
 - A list that's named by a descriptor, as `/dev/stdin` or `/dev/fd/3`, is protected as one from a
   pipe is, even if the shell opened it from a file. A link to an ordinary file counts as that file.

@@ -117,7 +117,10 @@ Each panel in the second also gives the floor.
 
 ## Reading the chart
 - **The colored staircase** is what's been delivered. Amber is time that an unlimited buffer would
-  save. The rest is blue where the drive is the slower stage, and green where unpacking is.
+  save. The rest is blue where the drive is the slower stage, and green where unpacking is. Each
+  column of pixels has the color that has most of it.
+- **The bottleneck strip** splits each column from top to bottom among the drive, unpacking and the
+  buffer, by their shares of the loading time in it.
 - **The black staircase** is what play needs if it never pauses. The dashed one is the same after
   the head start.
 - **Red shading** is a shortfall: bytes that are needed and haven't arrived. There can be one while
@@ -140,8 +143,8 @@ Printing and drawing those figures is only tested.
   read order and with any repeats. A list that has one is never run.
 - **Bottlenecks.** Every moment up to the last delivery has exactly one, by the rule in NOTES.md. In
   all, the buffer is blamed for just the time that an unlimited one would save. Neither the drive
-  nor the unpacker is blamed while it stands idle. But the chart shows only the main bottleneck in
-  each column of pixels, so many short waits for the buffer may show no amber at all.
+  nor the unpacker is blamed while it stands idle. Sharing them out among the columns of pixels is
+  only tested.
 - **Stalls.** Play stalls just when it reaches an asset that's missing, and until that arrives. With
   the head start there are none. A shorter loading screen and its stalls add up to the head start,
   once their sum is rounded up.

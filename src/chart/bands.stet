@@ -5,7 +5,9 @@ import ../ticks { Ticks }
 import ./frame { Frame, width }
 import ./svg { Color }
 
-pub data Band { left: Int, right: Int, color: Color }
+pub const thickness = 12
+
+pub data Band { left: Int, right: Int, color: Color, top: Int = 0, bottom: Int = thickness }
 
 table color_of(bottleneck: Bottleneck) -> Color {
   :drive     => :blue
@@ -13,24 +15,54 @@ table color_of(bottleneck: Bottleneck) -> Color {
   :buffer    => :amber
 }
 
-// Stretches can be far narrower than a pixel, so each column shows the bottleneck that has most of
-// it.
-pub fn of_bottlenecks(frame: Frame, stretches: [Stretch]) -> List<Band> {
+// Stretches can be far narrower than a pixel. This returns each bottleneck's share of the loading
+// time in each column, as far as loading goes.
+fn shares_by_column(frame: Frame, stretches: [Stretch]) -> List<List<F64>> {
   last = stretches.last() else return []
-  var shares = List.filled(max(frame.x(last.to), 1), [0.0; 3])
-  for stretch in stretches {
-    from = frame.time.position(frame.ms(stretch.from))
-    to = frame.time.position(frame.ms(stretch.to))
-    left = from.floor().to_int_clamped(0, shares.size)
-    right = to.ceil().to_int_clamped(0, shares.size)
-    for column in left..right {
-      shares[column][Int(stretch.bottleneck)] += min(to, F64(column + 1)) - max(from, F64(column))
+  loading = frame.time_by_column([(0, last.to)])
+  blamed = Bottleneck.all.map(kind => {
+    frame.time_by_column(stretches.filter_map(one => {
+      if one.bottleneck == kind { (one.from, one.to) } else { none }
+    }))
+  })
+
+  List.filled_by(max(frame.x(last.to), 1), x => {
+    blamed.map(times => times[x].divide_to_float(loading[x]) else panic("it has some loading"))
+  })
+}
+
+// Each column takes the color of the bottleneck that has most of it.
+pub fn of_main_bottlenecks(frame: Frame, stretches: [Stretch]) -> List<Band> {
+  of_columns(shares_by_column(frame, stretches).map(shares => {
+    color_of(Bottleneck.all.max_by(one => shares[Int(one)]) else panic("there are three"))
+  }))
+}
+
+// Each column is split from top to bottom among the bottlenecks, by their shares.
+pub fn of_bottlenecks(frame: Frame, stretches: [Stretch]) -> List<Band> {
+  var bands = List<Band>(), left = 0
+  for run in shares_by_column(frame, stretches).map(lower_edges).chunks_by(edges => edges) {
+    var top = 0
+    for kind in Bottleneck.all {
+      bottom = run[0][Int(kind)]
+      if bottom > top {
+        bands.push(Band { left, right: left + run.size, color: color_of(kind), top, bottom })
+      }
+
+      top = bottom
     }
+
+    left += run.size
   }
 
-  of_columns(shares.map(share => {
-    color_of(Bottleneck.all.max_by(one => share[Int(one)]) else panic("there are three"))
-  }))
+  bands
+}
+
+// It rounds the edges and not the heights, so that the shares fill the column.
+fn lower_edges(shares: List<F64>) -> List<Int> {
+  List.filled_by(shares.size, at => {
+    (shares[..at + 1].sum() * F64(thickness)).round().to_int() else panic("a share is a fraction")
+  })
 }
 
 // What the player sees: the loading screen, and then play with its stalls.

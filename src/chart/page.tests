@@ -1,7 +1,7 @@
 import ../dependencies { Links }
 import ../samples { Level, PlayTime, listed }
 import ../ticks { Drive }
-import ./reading { bars, between, groups, paths, pixels_by_column, words }
+import ./reading { bars, between, groups, paths, pixels_by_column, staircase_colors, words }
 
 fn chart(
   rows: Str,
@@ -34,9 +34,9 @@ test "each stretch has its bottleneck's color" {
     == [svg.Color.blue, :amber, :blue, :green, :idle].map(color => "{color.hex}")
 }
 
-test "stretches that are thinner than a pixel show the commonest bottleneck" {
+test "stretches that are thinner than a pixel give the staircase the commonest bottleneck" {
   rows = List.filled(2000, "a,1,9,0").join(" ")
-  expect bars(chart(rows, buffer: 1), "bottleneck") == ["green 0..440"]
+  expect staircase_colors(chart(rows, buffer: 1)) == List.filled(440, svg.Color.green)
 }
 
 fn tiles(count: Int, buffer: Int) -> Text {

@@ -33,11 +33,11 @@ pub fn delivery_curve(frame: Frame, outcome: Outcome) -> Curve {
   frame.running_total(outcome.deliveries.map(one => (frame.ms(one.delivered), Int(one.size))))
 }
 
-// The curve takes its bottleneck's color, and turns gray once everything is delivered.
+// The curve takes its main bottleneck's color, and turns gray once everything is delivered.
 fn delivery(frame: Frame, outcome: Outcome) -> Html {
   curve = delivery_curve(frame, outcome)
   var fills = List<Html>(), lines = List<Html>(), loaded = 0
-  for band in bands.of_bottlenecks(frame, outcome.stretches) {
+  for band in bands.of_main_bottlenecks(frame, outcome.stretches) {
     path = curve.path(band.left, band.right)
     fills.push(svg.area("{path}V{height}H{band.left}", band.color, 0.22))
     lines.push(svg.line(path, Pen { color: band.color, width: 2.5 }))

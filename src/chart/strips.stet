@@ -5,7 +5,6 @@ import ./bands { Band }
 import ./frame { Frame }
 import ./svg { Font, Rect }
 
-const thickness = 12
 const pitch = 18
 pub const height = 3 * pitch
 
@@ -20,7 +19,12 @@ pub fn draw(axes: Frame, outcome: Outcome) -> List<Html> {
 fn strip(row: Int, label: Str, colored: [Band]) -> Html {
   var parts = colored.map(band => {
     svg.rect(
-      Rect { x: band.left, y: 0, width: band.right - band.left, height: thickness },
+      Rect {
+        x: band.left,
+        y: band.top,
+        width: band.right - band.left,
+        height: band.bottom - band.top,
+      },
       band.color,
     )
   })
