@@ -30,6 +30,7 @@ None.
     left out add up to all the late assets.
 17. The asset that sets the head start is never cut from a table of late assets.
 18. No option's value is silently replaced by another.
+19. Whenever the buffer lengthens a load, that panel says by how much.
 
 ## Other rules
 - The buffer is for staging, between the drive and the unpacker. An asset takes room for its whole

@@ -116,6 +116,8 @@ If the order by need is taken, the chart has two rows on the same axes, "As give
 Each panel in the second also gives the floor.
 
 ## Reading the chart
+- **"The buffer adds 23,992 ms to the load"** is how much sooner that panel's last asset would be
+  delivered with an unlimited buffer, rounded up. The line is left out if that's exactly zero.
 - **The colored staircase** is what's been delivered. Amber is time that an unlimited buffer would
   save. The rest is blue where the drive is the slower stage, and green where unpacking is. Each
   column of pixels has the color that has most of it.

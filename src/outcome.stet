@@ -86,6 +86,15 @@ pub fn Outcome.stalled_ms(self) -> i128 {
   @drive.ms_rounded_up(@stalls.sum(stall => stall.to - stall.from))
 }
 
+// How much sooner the last asset would be delivered with an unlimited buffer.
+pub fn Outcome.buffer_cost_ms(self) -> i128 {
+  @drive.ms_rounded_up(@stretches.sum(one => if one.bottleneck is :buffer {
+    one.to - one.from
+  } else {
+    0
+  }))
+}
+
 // A late asset has no stall of its own if play's wait for other assets covers its lateness.
 pub data LateAsset { asset: Size, late_ms: i128, stall_ms: i128, stall_start: Ticks? }
 

@@ -22,8 +22,9 @@ const row_title_height = 40
 // A panel's origin is above its plot's left edge, and the axis labels are in the gutter.
 const gutter = 76
 const panel_pitch = gutter + frame.width + 24
-const heading_height = 72
-const floor_line_height = 16
+const notes_top = 40
+const note_pitch = 16
+const note_font = Font { color: :muted }
 
 // One order's panels. If it has floors, there's one for each.
 data Row { setup: read Setup, outcomes: [Outcome], name: Str? = none, floors_ms: [i128] = [] }
@@ -54,9 +55,16 @@ pub fn draw(
       top += row_title_height
     }
 
+    // The row's plots are level, though some panels have more to say than others.
+    notes = List.filled_by(row.outcomes.size, index => {
+      notes_on(row.setup, row.outcomes[index], row.floors_ms.get(index))
+    })
+
+    most_notes = notes.map(lines => lines.size).max() else panic("there's at least one drive")
+    plot_top = notes_top + most_notes * note_pitch
     var tallest = 0
     for index, outcome in row.outcomes {
-      panel = draw_panel(row.setup, outcome, row.floors_ms.get(index), end_ms, most_names)
+      panel = draw_panel(row.setup, outcome, notes[index], plot_top, end_ms, most_names)
       tallest = max(tallest, panel.height)
       parts.push(svg.group("panel", panel.parts, margin + gutter + index * panel_pitch, top))
     }
@@ -93,17 +101,17 @@ fn row_title(name: Str, width: Int) -> List<Html> {
 fn draw_panel(
   setup: Setup,
   outcome: Outcome,
-  floor_ms: i128?,
+  notes: [Text],
+  plot_top: Int,
   end_ms: F64,
   most_names: Int,
 ) -> Panel {
   axes = Frame(setup, end_ms, outcome.drive)
   named = shortlist.select(outcome, most_names)
-  plot_top = heading_height + if floor_ms is none { 0 } else { floor_line_height }
   strips_top = plot_top + frame.height + 44
   list_top = strips_top + strips.height + 8
   parts: List<Html> = [
-    svg.group("heading", heading(setup, outcome, floor_ms)),
+    svg.group("heading", heading(outcome, notes)),
     svg.group("plot", plot.draw(axes, outcome), y: plot_top),
     svg.group("callouts", callouts.draw(axes, setup, outcome, named.worst), y: plot_top),
     svg.group("strips", strips.draw(axes, outcome), y: strips_top),
@@ -112,27 +120,34 @@ fn draw_panel(
   Panel { parts, height: list_top + late_list.height(named) }
 }
 
-fn heading(setup: Setup, outcome: Outcome, floor_ms: i128?) -> List<Html> {
+fn heading(outcome: Outcome, notes: [Text]) -> List<Html> {
   large = Font { size: 17, is_bold: true }
-  small = Font { color: :muted }
   head_start = "Head start {ms_text(outcome.head_start_ms)}"
-  cause = match outcome.deciding_asset {
-    some(asset) => "The head start is set by {small.shorten(setup.assets[asset].name, 300)}"
-    none => "Every asset is on time without a head start"
-  }
-
   var lines: List<Html> = [
     svg.text(0, 20, speed_text(outcome.drive.speed), large),
     svg.text(frame.width, 20, head_start, Font { ..large, anchor: :end }),
-    svg.text(0, 40, cause, small),
-    svg.text(0, 56, report.describe_stalls(setup, outcome), small),
   ]
 
-  if floor_ms is some(ms) {
-    lines.push(
-      svg.text(0, 56 + floor_line_height, "Floor {ms_text(ms)}, which no order can beat", small)
-    )
+  for index, note in notes {
+    lines.push(svg.text(0, notes_top + index * note_pitch, note, note_font))
   }
 
   lines
+}
+
+// The lines of small print in a panel's heading.
+fn notes_on(setup: Setup, outcome: Outcome, floor_ms: i128?) -> List<Text> {
+  cause = match outcome.deciding_asset {
+    some(asset) => "The head start is set by {note_font.shorten(setup.assets[asset].name, 300)}"
+    none => "Every asset is on time without a head start"
+  }
+
+  var notes: List<Text> = [cause, report.describe_stalls(setup, outcome)]
+  buffer_cost_ms = outcome.buffer_cost_ms()
+  if buffer_cost_ms > 0 {
+    notes.push("The buffer adds {ms_text(buffer_cost_ms)} to the load")
+  }
+
+  if floor_ms is some(ms) { notes.push("Floor {ms_text(ms)}, which no order can beat") }
+  notes
 }

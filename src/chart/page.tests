@@ -208,6 +208,13 @@ fn tops(picture: Str, group: Str) -> List<Int> {
     .map(place => place.cut(' ').1?.to_int() else panic("a group has a y"))
 }
 
+test "plots side by side stay level, though the buffer only holds one of them back" {
+  // At 1,000 B/s, c's read has to wait for a to leave. At the other speed, it's hidden behind b.
+  picture = chart("a,10,20,0 b,0,5,0 c,10,0,0", [1000, 10_000], buffer: 10)
+  expect panel_texts(picture).map(panel => panel.contains("The buffer adds")) == [true, false]
+  expect tops(picture, "plot") == [88, 88]
+}
+
 test "the second row clears the longest list above it, and the page clears both" {
   rows = "music,900,0,9000 " + List.filled_by(40, at => "a,10,0,{at * 4}").join(" ")
   speeds = each([1000, 50_000], [50_000, 1000])
