@@ -65,6 +65,13 @@ test "a shortfall is shaded from the need until the delivery" {
   expect bars(picture, "with-head-start") == ["ink 0..66", "grid 66..440"]
 }
 
+test "many brief stalls don't look like a freeze" {
+  // Play stalls for 31 ms in all, and loading takes 3,030 of the axis's 3,500.
+  picture = chart(List.filled_by(3000, at => "tile,101kB,0,{at}").join(" "), [100_000_000])
+  expect bars(picture, "play") == ["pink 0..381", "grid 381..440"]
+  expect words(picture).has("brief stalls")
+}
+
 test "an empty asset that's a nanosecond late still shows, though the totals are ahead" {
   picture = chart("early,35,0,39 tiny,0,0.000001,35")
   expect paths(picture, "shortfalls") == ["M385 284V280H386V284H385Z"]
