@@ -1,26 +1,37 @@
 import ../bottlenecks { Bottleneck }
-import ../samples { Level }
-import ./reading {
-  Drawn, colors_by_column, may_mark, must_mark, pixels_by_column, slack, staircase_colors,
-}
+import ../samples { Level, PlayTime }
+import ./reading { Drawn, colors_by_column, pixels_by_column, slack, staircase_colors }
 
-test "the play strips show the loading screen and the stalls where they fall" (seed: u64) {
-  chart = reading.drawn(samples.varied(seed))
-  stalls = chart.outcome.stalls.map(stall => (chart.x(stall.from), chart.x(stall.to)))
+fn expect_play_shown(chart: Drawn) {
+  stalls = chart.outcome.stalls.map(stall => (stall.from, stall.to))
   play = colors_by_column(chart.picture, "play")
   with_head_start = colors_by_column(chart.picture, "with-head-start")
   expect play.size == 440 and with_head_start.size == 440
   for x in 0..440 {
-    if play[x] is :red {
-      expect stalls.any(((from, to)) => may_mark(x, from, to))
-    } else {
-      expect not stalls.any(((from, to)) => must_mark(x, from, to))
+    stalled = chart.time_in(x, stalls)
+    if stalled.is_zero() {
       expect shows_screen_until(chart.x(chart.outcome.play_start), x, play[x])
+    } else {
+      is_half = stalled.mul_int(2).compare(chart.column_time()) >= 0
+      expect play[x].name == if is_half { "red" } else { "pink" }
     }
 
     head_start = chart.outcome.head_start_ms * chart.outcome.drive.speed * 1_000_000
     expect shows_screen_until(chart.x(head_start), x, with_head_start[x])
   }
+}
+
+test "the play strips show the loading screen, and how much of each column is stalled" (seed: u64) {
+  expect_play_shown(reading.drawn(samples.varied(seed)))
+}
+
+test "they show it for stalls of round lengths" (level: Level, screen_ms: PlayTime) {
+  expect_play_shown(reading.drawn(level.trial(screen_ms)))
+}
+
+test "they show it with every number at a limit, beside the slowest drive" {
+  trial = samples.each_extreme()
+  for chart in reading.panels(trial, [trial.speed, 1]) { expect_play_shown(chart) }
 }
 
 fn shows_screen_until(end: F64, x: Int, color: svg.Color) -> Bool {
