@@ -58,7 +58,8 @@ None.
   asset's unpacking goes to unpacking.
 - A panel that can't name every late asset prefers the one that sets the head start, then the longest
   stalls, and then the latest assets. It says how many it left out.
-- The smallest shortfall or stall is still drawn large enough to see.
+- The smallest shortfall or stall is still drawn large enough to see. A column that has the end of
+  the loading screen and some of a stall shows the stall.
 - A bottleneck's share of a column is rounded to whole pixels, so one that's under a pixel may not be
   drawn. The strip ends at the column's edge that's nearest to the last delivery.
 - The time axis ends at about twice the longest load or loading screen, if play goes on past that.

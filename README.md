@@ -128,7 +128,9 @@ Each panel in the second also gives the floor.
 - **Red shading** is a shortfall: bytes that are needed and haven't arrived. There can be one while
   the total delivered is ahead, if the wrong assets were read first. A pale wash rises above it.
 - **The play strip** shows the stalls of a game that freezes until a missing asset arrives. Loading
-  goes on meanwhile, so not every late asset causes a stall of its own.
+  goes on meanwhile, so not every late asset causes a stall of its own. A column is solid red if
+  play is stalled for at least half of its time. With less, however little, it's pink, for "brief
+  stalls".
 - **The list** has a bar for each late asset, from its need to its delivery, with any stall in
   darker red. The asset that sets the head start is in bold.
 

@@ -65,16 +65,22 @@ fn lower_edges(shares: List<F64>) -> List<Int> {
   })
 }
 
-// What the player sees: the loading screen, and then play with its stalls.
+// What the player sees: the loading screen, and then play with its stalls. A column is only red if
+// play is stalled for at least half of it.
 pub fn of_play(frame: Frame, play_start: Ticks, stalls: [Stall]) -> List<Band> {
-  var colors =
-    List.filled_by(width, x => if x < frame.x(play_start) { Color.ink } else { Color.grid })
-  for stall in stalls {
-    (left, right) = frame.columns(stall.from, stall.to)
-    for x in left..right { colors[x] = :red }
-  }
-
-  of_columns(colors)
+  stalled = frame.time_by_column(stalls.map(stall => (stall.from, stall.to)))
+  column_time = frame.column_time()
+  of_columns(List.filled_by(width, x => {
+    if stalled[x].mul_int(2).compare(column_time) >= 0 {
+      Color.red
+    } else if not stalled[x].is_zero() {
+      Color.pink
+    } else if x < frame.x(play_start) {
+      Color.ink
+    } else {
+      Color.grid
+    }
+  }))
 }
 
 // Joins neighboring columns of one color.

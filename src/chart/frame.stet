@@ -41,7 +41,7 @@ pub fn Frame.columns(self, from: Ticks, to: Ticks) -> (Int, Int) {
 fn in_parts(time: Ticks) -> Integer { Integer.from_i128(time).mul_int(width) }
 
 // How long each column lasts, in parts.
-fn Frame.column_time(self) -> Integer {
+pub fn Frame.column_time(self) -> Integer {
   end_ms = Integer.from_float(@time.end()) else panic("an axis has an end")
   end_ms.mul(Integer.from_i128(@drive.ticks_per_ms()))
 }

@@ -18,6 +18,7 @@ pub fn draw() -> List<Html> {
     ]),
     row(2, "The player sees", [
       (swatch(:grid), "play"),
+      (swatch(:pink), "brief stalls"),
       (swatch(:red), "stall"),
       (swatch(:ink), "loading screen"),
     ]),
@@ -27,7 +28,7 @@ pub fn draw() -> List<Html> {
 fn row(index: Int, heading: Str, entries: [(Html, Str)]) -> Html {
   var parts: List<Html> = [svg.text(0, 10, heading, Font { color: :muted })]
   for column, (sample, label) in entries {
-    parts.push(svg.group("key", [sample, svg.text(24, 10, label)], x: 144 + column * 104))
+    parts.push(svg.group("key", [sample, svg.text(24, 10, label)], x: 144 + column * 96))
   }
 
   svg.group("keys", parts, y: index * 19)

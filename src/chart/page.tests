@@ -72,20 +72,35 @@ test "many brief stalls don't look like a freeze" {
   expect words(picture).has("brief stalls")
 }
 
+test "a column that's stalled for just half of its time is red" {
+  expect bars(chart("a,10,5,20 b,25,1,35.5"), "play")
+    == ["grid 0..390", "red 390..396", "grid 396..440"]
+  expect bars(chart("a,10,5,20 b,25,1,35.500001"), "play")
+    == ["grid 0..390", "pink 390..391", "red 391..396", "grid 396..440"]
+}
+
+test "a stall that's too short for a float still shows, even past the axis's end" {
+  // The axis ends at 1e12 ms, which is when this stall of a nanosecond begins.
+  size = 1_000_000_000_000_000_000
+  row = samples.TrialRow { size, unpack: 1, needed: size - 999_999 }
+  trial = samples.Trial { rows: [row], speed: 1_000_000_000, buffer: size, screen: 999_999 }
+  expect bars(reading.drawn(trial).picture, "play") == ["grid 0..439", "pink 439..440"]
+}
+
 test "an empty asset that's a nanosecond late still shows, though the totals are ahead" {
   picture = chart("early,35,0,39 tiny,0,0.000001,35")
   expect paths(picture, "shortfalls") == ["M385 284V280H386V284H385Z"]
-  expect bars(picture, "play").has("red 385..386")
+  expect bars(picture, "play").has("pink 385..386")
 }
 
-test "there's red just when the loading screen is too short" (level: Level, screen_ms: PlayTime) {
+test "stalls show just when the loading screen is too short" (level: Level, screen_ms: PlayTime) {
   loading_screen = units.Milliseconds.units(screen_ms * 1_000_000)
   setup = Setup { assets: level.assets(), buffer: level.buffer(), loading_screen }
   outcome = setup.run_on(samples.slow_drive)
   picture = draw(setup, [outcome], 16)
   is_too_short = screen_ms < outcome.head_start_ms
   expect paths(picture, "shortfalls").is_empty() != is_too_short
-  expect bars(picture, "play").any(bar => bar.starts_with("red")) == is_too_short
+  expect bars(picture, "play").any(bar => bar.cut(' ').0 is "red" | "pink") == is_too_short
 }
 
 test "late assets are named, and others aren't" {

@@ -11,6 +11,7 @@ pub table Color | hex: Str {
   blue          | "#2c6ecb"
   green         | "#0f9d84"
   amber         | "#eba117"
+  pink          | "#f08ab0"
   red           | "#dc2f3c"
   dark_red      | "#9c1c27"
 }
