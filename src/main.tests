@@ -841,6 +841,17 @@ test "a repeated name brings forward only the earlier rows that have it" with sc
   })
 }
 
+test "the chart says that the floor is for orders that keep the dependencies" with scenarios {
+  list = "name,size,unpack_ms,needed_ms,after\nc,50MB,0,9000,\nb,100MB,0,5000,\na,1MB,0,0,b\n"
+  with_tool(() => {
+    picture = run_command("- -d 100MB/s -b 1GB --reorder new.csv", input: list).stdout
+    expect picture.contains(">Floor 1,010 ms, which no order that keeps the dependencies can beat<")
+
+    beaten = run_command("- -d 100MB/s -b 1GB", input: rows_in_order(list, [2, 1, 0])).stdout
+    expect beaten.contains(">Head start 10 ms<")
+  })
+}
+
 fn rows_in_order(list: Str, order: [Int]) -> Text {
   lines = list.lines()
   "{lines[0]}\n" + order.map(row => "{lines[row + 1]}\n").join("")

@@ -202,8 +202,8 @@ test "each drive gets a whole panel for the order by need, which gives the floor
   floors: List<List<Text>> = [
     [],
     [],
-    ["Floor 14 ms, which no order can beat"],
-    ["Floor 9 ms, which no order can beat"],
+    ["Floor 14 ms, which no order that keeps the dependencies can beat"],
+    ["Floor 9 ms, which no order that keeps the dependencies can beat"],
   ]
   panels = panel_texts(picture)
   expect panels.size == 4
