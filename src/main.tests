@@ -908,6 +908,10 @@ fn expect_reordered_as_predicted(linked: LinkedTrial, speeds: [Int]) {
       expect times_on_line(summary, 5 + speeds.size + at) == [given, by_need, floor]
       expect times_on_line(again, 3 + at) == [if is_taken { by_need } else { given }]
       expect not is_shorter(given, floor) and not is_shorter(by_need, floor)
+      if is_taken {
+        expect between(picture.replace(",", ""), ">Floor ", "<")[at]
+          == "{floor} which no order that keeps the dependencies can beat"
+      }
     }
   })
 }
