@@ -148,6 +148,9 @@ fn notes_on(setup: Setup, outcome: Outcome, floor_ms: i128?) -> List<Text> {
     notes.push("The buffer adds {ms_text(buffer_cost_ms)} to the load")
   }
 
-  if floor_ms is some(ms) { notes.push("Floor {ms_text(ms)}, which no order can beat") }
+  if floor_ms is some(ms) {
+    notes.push("Floor {ms_text(ms)}, which no order that keeps the dependencies can beat")
+  }
+
   notes
 }
