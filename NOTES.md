@@ -63,6 +63,8 @@ None.
 - A bottleneck's share of a column is rounded to whole pixels, so one that's under a pixel may not be
   drawn. The strip ends at the column's edge that's nearest to the last delivery.
 - The time axis ends at about twice the longest load or loading screen, if play goes on past that.
+- A line of a panel's heading that would be too wide is set in smaller type. An axis that reaches a
+  million seconds or terabytes is labeled with exponents, as in `2.5e6 s`.
 - A list that's named by a descriptor, as `/dev/stdin` or `/dev/fd/3`, is protected as one from a
   pipe is, even if the shell opened it from a file. A link to an ordinary file counts as that file.
 - If `--out` leads to standard output, as `/dev/stdout` does, the summary is left out.

@@ -189,8 +189,8 @@ millisecond:
 - All that's drawn. The staircases, the shading, the strips, the late assets' bars and the lines
   from their labels are read back from the SVG, and compared with their true positions on its axes.
   So are the staircases of panels side by side. The room that's left for a name is compared with a
-  browser's widths for the Latin, Greek and Russian alphabets. The rest of the layout has only
-  worked examples.
+  browser's widths for the Latin, Greek and Russian alphabets. With those widths, no text in a
+  panel overlaps another or leaves it. The rest of the layout has only worked examples.
 - That a chart is saved whole or not at all, and not over a list that reaches the command unchanged,
   whether by name, on standard input, or through a pipe, a descriptor or a here-string.
 - The saved list. The command's order, table and verdict are compared with the model, on lists with

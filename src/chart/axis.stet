@@ -44,9 +44,15 @@ pub fn Axis.pixel(self, value: F64) -> Int { @position(value).round().to_int_cla
 
 pub fn Axis.marks(self, units: [Unit]) -> List<Mark> {
   unit = units.last_where(one => one.size * 2.0 <= @end()) else units[0]
+
+  // Written out, numbers of seven digits or more would run into each other, or out of the panel.
+  digits = (@end() / unit.size).floor().to_fixed(0).size
+  exponent = if digits >= 7 { digits - 1 } else { 0 }
   List.filled_by(@intervals + 1, index => {
     value = @step * F64(index)
-    number = (value / unit.size).to_fixed(1).without_trailing_zeros().with_commas()
+    scaled = value / unit.size / F64(10).powi(exponent)
+    var number = scaled.to_fixed(1).without_trailing_zeros().with_commas()
+    if exponent > 0 { number.add("e{exponent}") }
     Mark { pixel: @pixel(value), label: if index == 0 { "0" } else { "{number} {unit.symbol}" } }
   })
 }
@@ -55,6 +61,12 @@ test "marks are round, and in a unit that suits them" {
   expect Axis.covering(2100.0, 100).marks(time_units).map(mark => "{mark.pixel}: {mark.label}")
     == ["0: 0", "20: 0.5 s", "40: 1 s", "60: 1.5 s", "80: 2 s", "100: 2.5 s"]
   expect Axis.covering(0.0, 100).marks(byte_units).map(mark => mark.label) == ["0", "1 B"]
+}
+
+test "a million or more of the largest unit has an exponent" {
+  expect Axis.covering(8e8, 100).marks(time_units).last()?.label == "800,000 s"
+  expect Axis.covering(2.1e9, 100).marks(time_units).map(mark => mark.label)
+    == ["0", "0.5e6 s", "1e6 s", "1.5e6 s", "2e6 s", "2.5e6 s"]
 }
 
 test "an axis covers its largest value with a few marks" (largest: u32) {

@@ -26,6 +26,9 @@ const notes_top = 40
 const note_pitch = 16
 const note_font = Font { color: :muted }
 
+// Widths are estimated generously, so a line that's estimated at this is no wider than the plot.
+const heading_room = frame.width + 8
+
 // One order's panels. If it has floors, there's one for each.
 data Row { setup: read Setup, outcomes: [Outcome], name: Str? = none, floors_ms: [i128] = [] }
 
@@ -121,15 +124,18 @@ fn draw_panel(
 }
 
 fn heading(outcome: Outcome, notes: [Text]) -> List<Html> {
-  large = Font { size: 17, is_bold: true }
+  speed = speed_text(outcome.drive.speed)
   head_start = "Head start {ms_text(outcome.head_start_ms)}"
+  large = Font { size: 17, is_bold: true }.fitted_to("{speed}  {head_start}", heading_room)
   var lines: List<Html> = [
-    svg.text(0, 20, speed_text(outcome.drive.speed), large),
+    svg.text(0, 20, speed, large),
     svg.text(frame.width, 20, head_start, Font { ..large, anchor: :end }),
   ]
 
   for index, note in notes {
-    lines.push(svg.text(0, notes_top + index * note_pitch, note, note_font))
+    lines.push(
+      svg.text(0, notes_top + index * note_pitch, note, note_font.fitted_to(note, heading_room))
+    )
   }
 
   lines

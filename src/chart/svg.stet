@@ -104,6 +104,13 @@ fn percent_of_font_size(char: Char) -> Int {
   }
 }
 
+// Makes the font smaller, if it has to be, for words that can't be shortened.
+pub fn Font.fitted_to(self, words: Str, width: Size) -> Font {
+  var font = self
+  while font.width_of(words) > width { font.size -= 1 }
+  font
+}
+
 // Drops the start of a name that's too wide, since paths differ most at their ends.
 pub fn Font.shorten(self, name: Str, width: Int) -> Text {
   if @width_of(name) <= width { return name }
