@@ -56,12 +56,12 @@ None.
   That share comes as soon as its stage is working, and the rest goes to the buffer. So amber is
   where the drive waits for room, or the unpacker for a read that such a wait put off. The last
   asset's unpacking goes to unpacking.
-- A panel that can't name every late asset prefers the one that sets the head start, then the longest
-  stalls, and then the latest assets. It says how many it left out.
+- A panel that can't name every late asset prefers the one that sets the head start, then the
+  longest stalls, and then the latest assets. It says how many it left out.
 - The smallest shortfall or stall is still drawn large enough to see. A column that has the end of
   the loading screen and some of a stall shows the stall.
-- A bottleneck's share of a column is rounded to whole pixels, so one that's under a pixel may not be
-  drawn. The strip ends at the column's edge that's nearest to the last delivery.
+- A bottleneck's share of a column is rounded to whole pixels, so one that's under a pixel may not
+  be drawn. The strip ends at the column's edge that's nearest to the last delivery.
 - The time axis ends at about twice the longest load or loading screen, if play goes on past that.
 - A line of a panel's heading that would be too wide is set in smaller type. An axis that reaches a
   million seconds or terabytes is labeled with exponents, as in `2.5e6 s`.

@@ -149,6 +149,8 @@ Printing and drawing those figures is only tested.
   all, the buffer is blamed for just the time that an unlimited one would save. Neither the drive
   nor the unpacker is blamed while it stands idle. Sharing them out among the columns of pixels is
   only tested.
+- **What the buffer adds.** It's how much sooner the last asset is delivered with a buffer that
+  holds every asset at once, rounded up. So it's above zero just when the buffer lengthens the load.
 - **Stalls.** Play stalls just when it reaches an asset that's missing, and until that arrives. With
   the head start there are none. A shorter loading screen and its stalls add up to the head start,
   once their sum is rounded up.
@@ -188,9 +190,11 @@ millisecond:
   worked examples.
 - All that's drawn. The staircases, the shading, the strips, the late assets' bars and the lines
   from their labels are read back from the SVG, and compared with their true positions on its axes.
-  So are the staircases of panels side by side. The room that's left for a name is compared with a
-  browser's widths for the Latin, Greek and Russian alphabets. With those widths, no text in a
-  panel overlaps another or leaves it. The rest of the layout has only worked examples.
+  So are the staircases of panels side by side. Each column of a strip is compared with its exact
+  shares, and each panel's floor and line about the buffer with the model. The room that's left for
+  a name is compared with a browser's widths for the Latin, Greek and Russian alphabets. With those
+  widths, no text in a panel overlaps another or leaves it. The rest of the layout has only worked
+  examples.
 - That a chart is saved whole or not at all, and not over a list that reaches the command unchanged,
   whether by name, on standard input, or through a pipe, a descriptor or a here-string.
 - The saved list. The command's order, table and verdict are compared with the model, on lists with
@@ -202,6 +206,6 @@ millisecond:
   clears the first row, however many assets are named, has only worked examples.
 - That a name keeps its other characters and is escaped, that the chart is well-formed XML, and that
   every asset that's too large is then printed.
-- That listing the late assets, adding up shortfalls, finding the floor, printing and drawing don't
-  overflow, with the numbers at their limits. That's also checked at run time, so the program would
-  stop, and not misreport.
+- That listing the late assets, adding up shortfalls and the buffer's time, finding the floor,
+  printing and drawing don't overflow, with the numbers at their limits. That's also checked at run
+  time, so the program would stop, and not misreport.

@@ -53,7 +53,7 @@ spec fn is_turn_blamed(found: [Stretch], passages: [Passage], at: Int) -> Bool {
     and is_blamed(found, share_end, passage.unpack_start, :buffer)
 }
 
-spec fn time_blamed(found: [Stretch], bottleneck: Bottleneck) -> Int {
+pub spec fn time_blamed(found: [Stretch], bottleneck: Bottleneck) -> Int {
   found.sum(stretch => if stretch.bottleneck == bottleneck { stretch.to - stretch.from } else { 0 })
 }
 

@@ -88,11 +88,29 @@ pub fn Outcome.stalled_ms(self) -> i128 {
 
 // How much sooner the last asset would be delivered with an unlimited buffer.
 pub fn Outcome.buffer_cost_ms(self) -> i128 {
+  claim rounds_up_to(bottlenecks.time_blamed(@stretches, :buffer), @drive, result)
+
   @drive.ms_rounded_up(@stretches.sum(one => if one.bottleneck is :buffer {
     one.to - one.from
   } else {
     0
   }))
+}
+
+// That's so against a real run with any buffer that can hold every asset at once. The cost is above
+// zero just when that run ends sooner.
+pub proof fn the_buffer_costs_what_a_roomy_one_saves(setup: Setup, roomy: ByteCount, drive: Drive) {
+  require not setup.assets.is_empty(), is_countable(setup.assets)
+  require every asset in setup.assets { asset.size <= min(setup.buffer, roomy) }
+  require setup.assets.sum(asset => asset.size) <= roomy
+  claim if setup.run_on(drive) returns held_up
+      and Setup { ..setup, buffer: roomy }.run_on(drive) returns free
+      and held_up.buffer_cost_ms() returns cost_ms {
+    saved = held_up.last_delivery() - free.last_delivery()
+    rounds_up_to(saved, drive, cost_ms) and (cost_ms > 0) == (saved > 0)
+  }
+
+  pipeline.a_roomy_run_agrees(setup.assets, drive, setup.buffer, roomy, setup.assets.size - 1)
 }
 
 // A late asset has no stall of its own if play's wait for other assets covers its lateness.
