@@ -90,11 +90,8 @@ pub fn Outcome.stalled_ms(self) -> i128 {
 pub fn Outcome.buffer_cost_ms(self) -> i128 {
   claim rounds_up_to(bottlenecks.time_blamed(@stretches, :buffer), @drive, result)
 
-  @drive.ms_rounded_up(@stretches.sum(one => if one.bottleneck is :buffer {
-    one.to - one.from
-  } else {
-    0
-  }))
+  waits = @stretches.filter(stretch => stretch.bottleneck is :buffer)
+  @drive.ms_rounded_up(waits.sum(wait => wait.to - wait.from))
 }
 
 // That's so against a real run with any buffer that can hold every asset at once. The cost is above
