@@ -2,24 +2,18 @@
 import server/scenarios { CommandResult, read_file, run_command, start_command, write_file }
 import ./chart/reading { between }
 import ./chart/strict_xml
+import ./command/lists { better_order, header, level, poor_order, rows_in_order, two_rows }
 import ./model
 import ./samples { LinkedTrial, Trial, written_ms }
 import ./spellings { Meaning }
 
-const level = """
-  name,size,unpack_ms,needed_ms
-  menu,10MB,20,0
-  town,40MB,100,600
-  boss,30MB,50.5,650
-  """
-
 const harbor: [u8] = embed "../examples/harbor.csv"
 
-fn with_tool(scene: fn()) {
+pub fn with_tool(scene: fn()) {
   scenarios.run(main, autostart: false, files: [("level.csv", level)], scene)
 }
 
-fn refusal(exit_code: u8, message: Str) -> CommandResult {
+pub fn refusal(exit_code: u8, message: Str) -> CommandResult {
   CommandResult { exit_code, stderr: "loadchart: {message}\n" }
 }
 
@@ -85,52 +79,6 @@ test "the summary and the chart's figures match an exact model" (seed: u64) with
 
 test "they match it with every number at either of its limits" with scenarios {
   expect_as_predicted(samples.each_extreme())
-}
-
-test "the chart is printed, or saved if there's a file for it" with scenarios {
-  with_tool(() => {
-    printed = run_command("level.csv -d 100MB/s -b 80MB")
-    expect printed.exit_code == 0 and printed.stderr == ""
-    expect printed.stdout.starts_with("<svg ") and printed.stdout.contains(">Head start 201 ms<")
-    expect run_command("level.csv -d 100MB/s -b 80MB -o c.svg").exit_code == 0
-    expect read_file("c.svg") == printed.stdout
-    expect run_command("level.csv -d 100MB/s -b 80MB -n 1").stdout.contains("and 1 more late asset")
-  })
-}
-
-test "a chart that can't be saved is reported, and never replaces the list" with scenarios {
-  with_tool(() => {
-    command = "level.csv -d 1GB/s -b 1GB -o"
-    expect run_command("{command} no/c.svg") == refusal(3, "\"no/c.svg\": no such file or folder")
-    expect run_command("{command} ./level.csv")
-      == refusal(2, "--out would overwrite the list of assets")
-    expect read_file("level.csv") == level
-  })
-}
-
-// Nothing should be written here, so stet notes that no write was interrupted.
-test "the list survives, however it's given and whatever fails" with scenarios {
-  list = each("level.csv", "./level.csv", "-")
-  out = each("level.csv", "./level.csv")
-  with_tool(() => simulate(() => {
-    expect run_command("{list} -d 1GB/s -b 1GB -o {out}", input: level).exit_code != 0
-    expect read_file("level.csv") == level
-  }))
-}
-
-test "a list on standard input doesn't keep another file from being replaced" with scenarios {
-  with_tool(() => {
-    write_file("c.svg", "x".repeat(each(0, level.size)))
-    expect run_command("- -d 1GB/s -b 1GB -o c.svg", input: level).exit_code == 0
-    expect read_file("c.svg") == run_command("level.csv -d 1GB/s -b 1GB").stdout
-  })
-}
-
-test "an earlier chart is replaced whole, or not at all" with scenarios {
-  with_tool(() => {
-    write_file("c.svg", "an earlier chart")
-    scenarios.check_all_or_nothing("level.csv -d 1GB/s -b 1GB -o c.svg")
-  })
 }
 
 test "the README's example gives the figures that it shows" with scenarios {
@@ -273,9 +221,6 @@ test "a wrong option is refused by name" with scenarios {
     expect run.stderr.lines()[0].contains(name)
   })
 }
-
-const header = "name,size,unpack_ms,needed_ms\n"
-const two_rows = header + "b,100MB,0,5000\na,1MB,0,0\n"
 
 test "a second buffer or loading screen is refused" with scenarios {
   (options, name) = each(
@@ -557,33 +502,6 @@ test "the help gives the least value that --names takes" with scenarios {
   })
 }
 
-test "a reader that goes away ends the tool with 141" with scenarios {
-  with_tool(() => {
-    process = start_command("level.csv -d 1GB/s -b 1GB")
-    process.close_output()
-    expect process.wait_for_exit(1m) == 141
-  })
-}
-
-const poor_order = """
-  name,size,unpack_ms,needed_ms,after,owner
-  boss music,100MB,50,5000,,audio
-  shaders,10MB,100,4000,,tech
-  skin,20MB,40,3000,shaders,"art, characters"
-  terrain,50MB,100,500,,art
-  hero,30MB,60,0,skin,art
-  """
-
-const better_order = """
-  name,size,unpack_ms,needed_ms,after,owner
-  shaders,10MB,100,4000,,tech
-  skin,20MB,40,3000,shaders,"art, characters"
-  hero,30MB,60,0,skin,art
-  terrain,50MB,100,500,,art
-  boss music,100MB,50,5000,,audio
-
-  """
-
 test "a better order is saved, with or without --out" with scenarios {
   out = each("", "-o c.svg")
   with_tool(() => {
@@ -623,79 +541,6 @@ test "without --reorder, the after column is ignored" with scenarios {
   with_tool(() => {
     expect run_command("- -d 100MB/s -b 64MB -l 400 -o c.svg", input: depends_on_later_row)
       == CommandResult { stdout: summary }
-  })
-}
-
-test "the saved list never replaces the list, however it's given" with scenarios {
-  list = each("level.csv", "./level.csv", "-")
-  with_tool(() => {
-    expect run_command("{list} -d 1GB/s -b 1GB -o c.svg --reorder level.csv", input: level)
-      == refusal(2, "--reorder would overwrite the list of assets")
-    expect read_file("level.csv") == level and read_file("c.svg") is none
-  })
-}
-
-test "a list that's named as an ordinary file may be saved over a copy of it" with scenarios {
-  summary = """
-    2 assets, 101 MB in all, through a buffer of 1 GB
-
-    drive     head start  stalls  set by
-    100 MB/s    1,010 ms       1  a
-
-    drive     as given  by need  floor
-    100 MB/s  1,010 ms    10 ms  10 ms
-    Saved the order by need.
-
-    Late at 100 MB/s with no loading screen:
-    needed at   late by     stall  asset
-         0 ms  1,010 ms  1,010 ms  a
-
-    """
-  with_tool(() => {
-    write_file("list.csv", two_rows)
-    write_file("copy.csv", two_rows)
-    expect run_command("list.csv -d 100MB/s -b 1GB -o chart.svg --reorder copy.csv")
-      == CommandResult { stdout: summary }
-    expect read_file("list.csv") == two_rows
-    expect read_file("copy.csv") == rows_in_order(two_rows, [1, 0])
-  })
-}
-
-test "it doesn't share the chart's file, whether or not that exists" with scenarios {
-  saved = each("c.svg", "./c.svg")
-  with_tool(() => {
-    if each(false, true) { write_file("c.svg", "an earlier chart") }
-    before = read_file("c.svg")
-    expect run_command("level.csv -d 100MB/s -b 64MB -o c.svg --reorder {saved}")
-      == refusal(2, "--reorder and --out can't be the same file")
-    expect read_file("c.svg") == before
-  })
-}
-
-test "a list that can't be saved is reported, and no chart is made" with scenarios {
-  out = each("", "-o c.svg")
-  with_tool(() => {
-    expect run_command("level.csv -d 1GB/s -b 1GB {out} --reorder no/new.csv")
-      == refusal(3, "\"no/new.csv\": no such file or folder")
-    expect read_file("c.svg") is none
-  })
-}
-
-test "an earlier saved list is replaced whole, or not at all" with scenarios {
-  command = "- -d 100MB/s -b 128MB {each("", "-o c.svg")} --reorder new.csv"
-  with_tool(() => {
-    write_file("new.csv", "an earlier list")
-    scenarios.check_all_or_nothing(command, input: poor_order, ignored_files: ["c.svg"])
-  })
-}
-
-test "the list is saved even if the chart's reader goes away" with scenarios {
-  with_tool(() => {
-    write_file("level.csv", poor_order)
-    process = start_command("level.csv -d 100MB/s -b 128MB --reorder new.csv")
-    process.close_output()
-    expect process.wait_for_exit(1m) == 141
-    expect read_file("new.csv") == better_order
   })
 }
 
@@ -850,11 +695,6 @@ test "the chart says that the floor is for orders that keep the dependencies" wi
     beaten = run_command("- -d 100MB/s -b 1GB", input: rows_in_order(list, [2, 1, 0])).stdout
     expect beaten.contains(">Head start 10 ms<")
   })
-}
-
-fn rows_in_order(list: Str, order: [Int]) -> Text {
-  lines = list.lines()
-  "{lines[0]}\n" + order.map(row => "{lines[row + 1]}\n").join("")
 }
 
 // Returns the times on one line of the summary, as the model words them.
