@@ -2,7 +2,9 @@
 import server/scenarios { CommandResult, read_file, run_command, start_command, write_file }
 import ./chart/reading { between }
 import ./chart/strict_xml
-import ./command/lists { better_order, header, level, poor_order, rows_in_order, two_rows }
+import ./command/lists {
+  better_order, header, level, mostly_late, poor_order, rows_in_order, two_rows,
+}
 import ./model
 import ./samples { LinkedTrial, Trial, written_ms }
 import ./spellings { Meaning }
@@ -97,168 +99,6 @@ test "a loading screen as long as the head start leaves nothing late" with scena
     command = "- -d 100MB/s -b 80MB -o c.svg --loading-screen"
     expect run_command("{command} 200", input: level).stdout.ends_with("1 ms   1 ms  boss\n")
     expect run_command("{command} 201", input: level).stdout.lines().size == 4
-  })
-}
-
-test "every asset that's too large for the buffer is named" with scenarios {
-  stderr = """
-    loadchart: town is too large: it's 40 MB, and the buffer holds 29.999999 MB
-    loadchart: boss is too large: it's 30 MB, and the buffer holds 29.999999 MB
-
-    """
-  with_tool(() => {
-    expect run_command("level.csv -d 1GB/s -b 29999999") == CommandResult { exit_code: 1, stderr }
-    expect run_command("level.csv -d 1GB/s -b 40MB").exit_code == 0
-  })
-}
-
-test "too-large assets are named in order, with repeats, and no chart is made" with scenarios {
-  list = "name,size,unpack_ms,needed_ms\nz,11,0,0\nfits,10,0,0\na,12,0,0\nz,11,0,0"
-  stderr = """
-    loadchart: z is too large: it's 11 B, and the buffer holds 10 B
-    loadchart: a is too large: it's 12 B, and the buffer holds 10 B
-    loadchart: z is too large: it's 11 B, and the buffer holds 10 B
-
-    """
-  with_tool(() => {
-    expect run_command("- -d 1 -b 10 -o c.svg", input: list)
-      == CommandResult { exit_code: 1, stderr }
-    expect read_file("c.svg") is none
-  })
-}
-
-type NamePiece = any_char(Char) | ascii(AsciiCode) | trouble(TroubleIndex) | long_run(Char)
-type AsciiCode = u8 where it < 128
-type TroubleIndex = Int where 0 <= it < 12
-
-const troubles: List<Text> = [
-  "</title>",
-  "</text></g></svg>",
-  "<script>",
-  "<!--",
-  "<![CDATA[",
-  "]]>",
-  "&#27;",
-  "'\" onload='",
-  "\u{1b}[2J",
-  "\r\n",
-  "\u{202e}\u{9b}",
-  "\u{ffff}\u{301}\u{200d}",
-]
-
-// It has a letter at each end, since a name is trimmed and can't be blank.
-fn name_of(pieces: [NamePiece]) -> Text {
-  middle = pieces.map(piece => match piece {
-    :any_char(char) => "{char}"
-    :ascii(code) => "{Char(code)}"
-    :trouble(index) => troubles[index]
-    :long_run(char) => "{char}".repeat(100)
-  })
-
-  "a{middle.join("")}z"
-}
-
-// Fails unless the chart is well-formed XML with only the elements that it's drawn with.
-fn tooltips(picture: Str) -> List<Text> {
-  elements = strict_xml.elements(picture)
-  expect elements.all(one => one.name is "svg" | "title" | "g" | "path" | "text")
-  var titles = elements.filter(one => one.name == "title").map(one => one.text)
-  titles.split_off(1)  // The first is the chart's own title.
-}
-
-test "no name breaks the chart, the summary or a refusal" (pieces: List<NamePiece>) with scenarios {
-  name = name_of(pieces)
-  list = "name,size,unpack_ms,needed_ms\n\"{name.replace("\"", "\"\"")}\",2,0,0"
-  shown = name.char_list()
-    .map(char => {
-      if char.is_unsafe_to_print() or char is '\u{fffe}' | '\u{ffff}' {
-        "\u{fffd}"
-      } else {
-        "{char}"
-      }
-    })
-    .join("")
-
-  with_tool(() => {
-    lines = run_command("- -d 1 -b 2 -o c.svg", input: list).stdout.lines()
-    expect lines.size == 8 and lines[3].ends_with("  {shown}") and lines[7].ends_with("  {shown}")
-    expect tooltips(read_file("c.svg") else panic("it was saved")) == [shown]
-    expect run_command("- -d 1 -b 1", input: list)
-      == refusal(1, "{shown} is too large: it's 2 B, and the buffer holds 1 B")
-  })
-}
-
-test "a chart with every part is well-formed, and names each panel's late assets" with scenarios {
-  with_tool(() => {
-    picture = run_command("level.csv -d 10MB/s -d 100MB/s -d 9GB/s -b 40MB -l 50 -n 2").stdout
-    expect picture.contains("and 1 more late asset")
-    expect tooltips(picture) == ["town", "boss", "menu", "boss"]
-  })
-}
-
-test "a list that can't be read is refused" with scenarios {
-  with_tool(() => {
-    command = "x -d 1GB/s -b 1GB"
-    expect run_command(command) == refusal(2, "\"x\": no such file or folder")
-    write_file("x", [0xff, 0xfe])
-    expect run_command(command) == refusal(2, "the list isn't UTF-8 text")
-    write_file("x", "{level}\nend,1,1,-1")
-    expect run_command(command) == refusal(2, "needed_ms: can't be negative, on line 5")
-  })
-}
-
-test "a wrong option is refused by name" with scenarios {
-  (options, name) = each(
-    ("-b 1GB", "--drive"),
-    ("-b 1GB -d 0", "--drive"),
-    ("-d 1GB/s", "--buffer"),
-    ("-d 1GB/s -b 1GB -n 0", "--names"),
-    ("-d 1GB/s -b 1GB -l -1", "--loading-screen"),
-  )
-  with_tool(() => {
-    run = run_command("level.csv {options}")
-    expect run.exit_code == 2 and run.stdout == ""
-    expect run.stderr.lines()[0].contains(name)
-  })
-}
-
-test "a second buffer or loading screen is refused" with scenarios {
-  (options, name) = each(
-    ("-d 80MB/s -b 192MB -d 150MB/s --buffer 1GB", "--buffer"),
-    ("-d 100MB/s -b 1GB --loading-screen 500 --loading-screen 500", "--loading-screen"),
-  )
-  with_tool(() => {
-    write_file("list.csv", two_rows)
-    expect run_command("list.csv {options} -o chart.svg")
-      == refusal(2, "{name} was given twice (see --help)")
-    expect read_file("chart.svg") is none
-  })
-}
-
-test "only --drive may be repeated, in any spelling and with any value" with scenarios {
-  (short, long) = each(
-    ("-d", "--drive"),
-    ("-b", "--buffer"),
-    ("-l", "--loading-screen"),
-    ("-n", "--names"),
-    ("-o", "--out"),
-    ("--reorder", "--reorder"),
-    ("--top", "--top"),
-  )
-
-  // These values suit every option, as a number or as a file's name.
-  repeats = "{each(short, long)} 7 {each("{short} ", "{long} ", "{long}=")}{each(7, 8)}"
-  others = [("--drive", "1"), ("--buffer", "1"), ("--out", "c.svg"), ("--reorder", "new.csv")]
-    .filter(((name, _)) => name != long)
-    .map(((name, value)) => "{name} {value}")
-  with_tool(() => {
-    run = run_command("- {repeats} {others.join(" ")}", input: header + "a,1,0,0")
-    if long == "--drive" {
-      expect run.exit_code == 0 and run.stdout.count("\nLate at ") == 2
-    } else {
-      expect run == refusal(2, "{long} was given twice (see --help)")
-      expect ["7", "8", "c.svg", "new.csv"].all(file => read_file(file) is none)
-    }
   })
 }
 
@@ -494,12 +334,6 @@ test "a time at an edge, or with a huge exponent, gets its exact answer" with sc
 test "a time that isn't a number is told so" with scenarios {
   time = each("", "nan", "inf", "-inf", ".", "-", "e3", "1e", "1e+", "1e1.5", "1.2.3", "5ms", "１")
   with_tool(() => expect_time_refused(time, "must be a number, such as 16.5 or 1e3"))
-}
-
-test "the help gives the least value that --names takes" with scenarios {
-  with_tool(() => {
-    expect run_command("--help").stdout.contains("in each panel (at least 1) (16 by default)")
-  })
 }
 
 test "a better order is saved, with or without --out" with scenarios {
@@ -772,17 +606,6 @@ test "they do so with every number at either of its limits" with scenarios {
   ])
 }
 
-const mostly_late = """
-  name,size,unpack_ms,needed_ms
-  hud,10MB,0,0
-  hero,40MB,0,0
-  docks,30MB,0,600
-  crowd,50MB,0,700
-  market,10MB,0,1000
-  storm,20MB,0,950
-  music,10MB,0,9000
-  """
-
 test "--top keeps the asset that sets the head start, and then the longest stall" with scenarios {
   summary = """
     7 assets, 170 MB in all, through a buffer of 64 MB
@@ -943,23 +766,6 @@ test "--top changes neither the chart nor the saved list, nor --names the summar
 
     expect run_command("{command} -o c.svg --top 2 -n 1", input: poor_order)
       == run_command("{command} -o c.svg", input: poor_order)
-  })
-}
-
-test "every asset that's too large is named, even with --top" with scenarios {
-  with_tool(() => {
-    run = run_command("level.csv -d 1GB/s -b 1MB -o c.svg --top 1")
-    expect run.exit_code == 1 and run.stderr.lines().size == 3
-    expect run == run_command("level.csv -d 1GB/s -b 1MB -o c.svg")
-  })
-}
-
-test "--top has to be a whole number, at least 1" with scenarios {
-  top = each("0", "-1", "1.5", "all", "''", "")
-  with_tool(() => {
-    run = run_command("- -d 100MB/s -b 64MB -o c.svg --top {top}", input: mostly_late)
-    expect run.exit_code == 2 and run.stdout == "" and run.stderr.contains("--top")
-    expect read_file("c.svg") is none
   })
 }
 

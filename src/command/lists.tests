@@ -29,6 +29,17 @@ pub const better_order = """
 
   """
 
+pub const mostly_late = """
+  name,size,unpack_ms,needed_ms
+  hud,10MB,0,0
+  hero,40MB,0,0
+  docks,30MB,0,600
+  crowd,50MB,0,700
+  market,10MB,0,1000
+  storm,20MB,0,950
+  music,10MB,0,9000
+  """
+
 pub fn rows_in_order(list: Str, order: [Int]) -> Text {
   lines = list.lines()
   "{lines[0]}\n" + order.map(row => "{lines[row + 1]}\n").join("")

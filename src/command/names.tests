@@ -1,0 +1,75 @@
+// No asset's name can break the chart or the terminal.
+import server/scenarios { read_file, run_command }
+import ../chart/strict_xml
+import ../main { refusal, with_tool }
+
+with scenarios
+
+type NamePiece = any_char(Char) | ascii(AsciiCode) | trouble(TroubleIndex) | long_run(Char)
+type AsciiCode = u8 where it < 128
+type TroubleIndex = Int where 0 <= it < 12
+
+const troubles: List<Text> = [
+  "</title>",
+  "</text></g></svg>",
+  "<script>",
+  "<!--",
+  "<![CDATA[",
+  "]]>",
+  "&#27;",
+  "'\" onload='",
+  "\u{1b}[2J",
+  "\r\n",
+  "\u{202e}\u{9b}",
+  "\u{ffff}\u{301}\u{200d}",
+]
+
+// It has a letter at each end, since a name is trimmed and can't be blank.
+fn name_of(pieces: [NamePiece]) -> Text {
+  middle = pieces.map(piece => match piece {
+    :any_char(char) => "{char}"
+    :ascii(code) => "{Char(code)}"
+    :trouble(index) => troubles[index]
+    :long_run(char) => "{char}".repeat(100)
+  })
+
+  "a{middle.join("")}z"
+}
+
+// Fails unless the chart is well-formed XML with only the elements that it's drawn with.
+fn tooltips(picture: Str) -> List<Text> {
+  elements = strict_xml.elements(picture)
+  expect elements.all(one => one.name is "svg" | "title" | "g" | "path" | "text")
+  var titles = elements.filter(one => one.name == "title").map(one => one.text)
+  titles.split_off(1)  // The first is the chart's own title.
+}
+
+test "no name breaks the chart, the summary or a refusal" (pieces: List<NamePiece>) {
+  name = name_of(pieces)
+  list = "name,size,unpack_ms,needed_ms\n\"{name.replace("\"", "\"\"")}\",2,0,0"
+  shown = name.char_list()
+    .map(char => {
+      if char.is_unsafe_to_print() or char is '\u{fffe}' | '\u{ffff}' {
+        "\u{fffd}"
+      } else {
+        "{char}"
+      }
+    })
+    .join("")
+
+  with_tool(() => {
+    lines = run_command("- -d 1 -b 2 -o c.svg", input: list).stdout.lines()
+    expect lines.size == 8 and lines[3].ends_with("  {shown}") and lines[7].ends_with("  {shown}")
+    expect tooltips(read_file("c.svg") else panic("it was saved")) == [shown]
+    expect run_command("- -d 1 -b 1", input: list)
+      == refusal(1, "{shown} is too large: it's 2 B, and the buffer holds 1 B")
+  })
+}
+
+test "a chart with every part is well-formed, and names each panel's late assets" {
+  with_tool(() => {
+    picture = run_command("level.csv -d 10MB/s -d 100MB/s -d 9GB/s -b 40MB -l 50 -n 2").stdout
+    expect picture.contains("and 1 more late asset")
+    expect tooltips(picture) == ["town", "boss", "menu", "boss"]
+  })
+}
