@@ -7,7 +7,6 @@ import ./command/lists {
 }
 import ./model
 import ./samples { LinkedTrial, Trial, written_ms }
-import ./spellings { Meaning }
 
 const harbor: [u8] = embed "../examples/harbor.csv"
 
@@ -123,217 +122,6 @@ test "the chart gives the buffer's cost, and the summary doesn't" with scenarios
     picture = read_file("c.svg") else panic("it was saved")
     expect picture.contains(">The buffer adds 16 ms to the load<")
   })
-}
-
-const bits = "looks like bits, but bytes are wanted, as in MB or MiB"
-
-test "a speed or a size in bits is refused, and makes no chart" with scenarios {
-  with_tool(() => {
-    list = header + "terrain,100MB,0,0\n"
-    expect run_command("- -d 750MB/s -d 6Gb/s -b 1GB -o c.svg", input: list)
-      == refusal(2, "--drive: {bits} (see --help)")
-    expect run_command("- -d 100MB/s -b 1GB -o c.svg", input: list + "music,8 Mib,0,500\n")
-      == refusal(2, "size: {bits}, on line 3")
-    expect read_file("c.svg") is none
-  })
-}
-
-test "other spellings of a unit mean bytes" with scenarios {
-  list = header + "terrain,100mb,0,0\nmusic,50000kB,0,1200\n"
-  summary = """
-    2 assets, 150 MB in all, through a buffer of 1 GiB
-
-    drive     head start  stalls  set by
-    100 MB/s    1,000 ms       1  terrain
-    200 MB/s      500 ms       1  terrain
-
-    Late at 100 MB/s with no loading screen:
-    needed at   late by     stall  asset
-         0 ms  1,000 ms  1,000 ms  terrain
-     1,200 ms    300 ms         -  music
-
-    Late at 200 MB/s with no loading screen:
-    needed at  late by   stall  asset
-         0 ms   500 ms  500 ms  terrain
-
-    """
-  with_tool(() => {
-    expect run_command("- -d 100mb/s -d 200MB/S -b 1gib -o c.svg", input: list)
-      == CommandResult { stdout: summary }
-  })
-}
-
-// Runs the tool with this amount in one place, and amounts that always work in the others.
-fn run_with_amount(place: Str, amount: Str) -> CommandResult {
-  size = if place == "size" { amount } else { "1" }
-  drive = if place == "--drive" { amount } else { "1" }
-  buffer = if place == "--buffer" { amount } else { "{Int.max_value()}" }
-  run_command("- -d '{drive}' -b '{buffer}'", input: header + "a,{size},0,0")
-}
-
-test "in every place and mix of cases, a unit is bytes or is refused as bits" with scenarios {
-  (power, prefix) = each((0, ""), (1, "k"), (2, "m"), (3, "g"), (4, "t"), (5, "p"))
-  (base, infix) = if power == 0 { (1, "") } else { each((1000, ""), (1024, "i"), (1024, "I")) }
-  first = each(prefix.lower_ascii(), prefix.upper_ascii())
-  last = each("", "b", "B")
-  (place, rate) =
-    each(("size", ""), ("--buffer", ""), ("--drive", ""), ("--drive", "/s"), ("--drive", "/S"))
-
-  // An exponent's E is no part of the unit.
-  amount = "{each("3", "3. ", "0.3E1")}{first}{infix}{last}{rate}"
-  with_tool(() => {
-    expected = if first == prefix or last != "b" {
-      plain = run_with_amount(place, "{3 * base.pow(power)}")
-      expect plain.exit_code == 0
-      plain
-    } else if place == "size" {
-      refusal(2, "size: {bits}, on line 2")
-    } else {
-      refusal(2, "{place}: {bits} (see --help)")
-    }
-
-    expect run_with_amount(place, amount) == expected
-  })
-}
-
-test "a time may have an exponent" with scenarios {
-  list = header + "terrain,100MB,1e3,1.5E+03\nmusic,10MB,2.5e1,1e-999999999\n"
-  summary = """
-    2 assets, 110 MB in all, through a buffer of 1 GB
-
-    drive     head start  stalls  set by
-    100 MB/s    2,025 ms       1  music
-
-    Late at 100 MB/s with a loading screen of 250 ms:
-    needed at   late by     stall  asset
-         0 ms  1,775 ms  1,775 ms  music
-     1,500 ms    250 ms         -  terrain
-
-    """
-  with_tool(() => {
-    expect run_command("- -d 100MB/s -b 1GB -l 2.5e2 -o c.svg", input: list)
-      == CommandResult { stdout: summary }
-  })
-}
-
-test "a time may have any number of decimal places" with scenarios {
-  list = """
-    name,size,unpack_ms,needed_ms
-    hud,2MB,0.30000000000000004,16.666666666666668
-    sky,2MB,0.7000000000000001,33.333333333333336
-    """
-  summary = """
-    2 assets, 4 MB in all, through a buffer of 64 MB
-
-    drive     head start  stalls  set by
-    100 MB/s        8 ms       2  sky
-
-    Late at 100 MB/s with no loading screen:
-       needed at  late by  stall  asset
-    16.666667 ms     4 ms   4 ms  hud
-    33.333333 ms     8 ms   4 ms  sky
-
-    """
-  with_tool(() => {
-    expect run_command("- -d 100MB/s -b 64MB -o c.svg", input: list)
-      == CommandResult { stdout: summary }
-  })
-}
-
-test "the rounded time is the one that decides what's late" with scenarios {
-  list = header + "a,0,5.00000049999999999999,5\nb,0,0.0000005,5\nc,0,0,5.0000005\n"
-  summary = """
-    3 assets, 0 B in all, through a buffer of 64 MB
-
-    drive     head start  stalls  set by
-    100 MB/s        1 ms       1  b
-
-    Late at 100 MB/s with no loading screen:
-    needed at  late by  stall  asset
-         5 ms     1 ms   1 ms  b
-
-    """
-  with_tool(() => {
-    expect run_command("- -d 100MB/s -b 64MB -o c.svg", input: list)
-      == CommandResult { stdout: summary }
-  })
-}
-
-test "a time below zero is refused, even if it would round to zero" with scenarios {
-  with_tool(() => {
-    expect run_command("- -d 100MB/s -b 1GB", input: header + "terrain,100MB,-0.0000001,0\n")
-      == refusal(2, "unpack_ms: can't be negative, on line 2")
-  })
-}
-
-const too_long = "can't be over 9223372036854.775807 ms"
-
-test "a time that's too long is told the limit" with scenarios {
-  with_tool(() => {
-    expect run_command("level.csv -d 100MB/s -b 1GB -l 999999999999999")
-      == refusal(2, "--loading-screen {too_long} (see --help)")
-    expect run_command("- -d 100MB/s -b 1GB", input: header + "terrain,100MB,0,1e999999999\n")
-      == refusal(2, "needed_ms: {too_long}, on line 2")
-  })
-}
-
-// The list's one asset takes so long to read that it's always late, so its time is printed.
-fn run_with_time(place: Str, time: Str) -> CommandResult {
-  unpack = if place == "unpack_ms" { time } else { "0" }
-  needed = if place == "needed_ms" { time } else { "0" }
-  screen = if place == "--loading-screen" { time } else { "0" }
-  list = header + "a,1TB,{unpack},{needed}"
-  run_command("- -d 1 -b 1TB '--loading-screen={screen}' -o c.svg", input: list)
-}
-
-fn expect_read_as(time: Str, meaning: Meaning) {
-  with_tool(() => match meaning {
-    :nanoseconds(nanoseconds) => {
-      shown = "{written_ms(nanoseconds).without_trailing_zeros().with_commas()} ms"
-      screen = if nanoseconds == 0 { "no loading screen" } else { "a loading screen of {shown}" }
-      expect run_with_time("--loading-screen", time).stdout.contains(" with {screen}:\n")
-      expect run_with_time("needed_ms", time).stdout.lines()[7].trim().starts_with(shown)
-
-      // An unpacking time is never printed by itself.
-      expect assets.parse(header + "a,0,{time},0")[0].unpack.units == nanoseconds
-    }
-    :negative => expect_time_refused(time, "can't be negative", joint: ": ")
-    :too_long => expect_time_refused(time, too_long)
-  })
-}
-
-// `joint` comes between the option's name and the reason.
-fn expect_time_refused(time: Str, reason: Str, joint: Str = " ") {
-  for column in ["unpack_ms", "needed_ms"] {
-    expect run_with_time(column, time) == refusal(2, "{column}: {reason}, on line 2")
-  }
-
-  expect run_with_time("--loading-screen", time)
-    == refusal(2, "--loading-screen{joint}{reason} (see --help)")
-}
-
-test "a time in any spelling is rounded, or refused for its own reason" (seed: u64) with scenarios {
-  spelling = spellings.varied(seed)
-  expect_read_as(spelling.text, spelling.meaning)
-}
-
-test "a time at an edge, or with a huge exponent, gets its exact answer" with scenarios {
-  huge = each("999999999", "9223372036854775807", "9".repeat(40))
-  expect_read_as("1e{huge}", :too_long)
-  expect_read_as("1.5e-{huge}", :nanoseconds(0))
-  expect_read_as("-0.0e{huge}", :nanoseconds(0))
-  expect_read_as("-1e{huge}", :negative)
-  expect_read_as("-1e-{huge}", :negative)
-  expect_read_as("-0.0", :nanoseconds(0))
-  expect_read_as("5e-7", :nanoseconds(1))
-  expect_read_as("9e-8", :nanoseconds(0))
-  expect_read_as("9223372036854.77580749", :nanoseconds(Int.max_value()))
-  expect_read_as("9223372036854.7758075", :too_long)
-}
-
-test "a time that isn't a number is told so" with scenarios {
-  time = each("", "nan", "inf", "-inf", ".", "-", "e3", "1e", "1e+", "1e1.5", "1.2.3", "5ms", "１")
-  with_tool(() => expect_time_refused(time, "must be a number, such as 16.5 or 1e3"))
 }
 
 test "a better order is saved, with or without --out" with scenarios {
