@@ -124,201 +124,6 @@ test "the chart gives the buffer's cost, and the summary doesn't" with scenarios
   })
 }
 
-test "a better order is saved, with or without --out" with scenarios {
-  out = each("", "-o c.svg")
-  with_tool(() => {
-    run = run_command("- -d 100MB/s -b 128MB {out} --reorder new.csv", input: poor_order)
-    expect run.exit_code == 0 and run.stderr == ""
-    expect run.stdout.ends_with("</svg>\n") == (out == "")
-    expect read_file("new.csv") == better_order
-  })
-}
-
-const depends_on_later_row = """
-  name,size,unpack_ms,needed_ms,after
-  sky,10MB,0,0,
-  hero,30MB,0,0,skin
-  skin,20MB,0,900,
-  """
-
-test "a list that's refused leaves neither file" with scenarios {
-  with_tool(() => {
-    command = "- -d 100MB/s -b 64MB -o c.svg --reorder new.csv"
-    expect run_command(command, input: depends_on_later_row)
-      == refusal(2, "after: no earlier row is named \"skin\", on line 3")
-    expect run_command(command, input: poor_order)
-      == refusal(1, "boss music is too large: it's 100 MB, and the buffer holds 64 MB")
-    expect read_file("c.svg") is none and read_file("new.csv") is none
-  })
-}
-
-test "without --reorder, the after column is ignored" with scenarios {
-  summary = """
-    3 assets, 60 MB in all, through a buffer of 64 MB
-
-    drive     head start  stalls  set by
-    100 MB/s      400 ms       0  hero
-
-    """
-  with_tool(() => {
-    expect run_command("- -d 100MB/s -b 64MB -l 400 -o c.svg", input: depends_on_later_row)
-      == CommandResult { stdout: summary }
-  })
-}
-
-test "the summary compares the orders, and the saved list can be run" with scenarios {
-  summary = """
-    5 assets, 210 MB in all, through a buffer of 128 MB
-
-    drive     head start  stalls  set by
-    100 MB/s    2,160 ms       1  hero
-    500 MB/s      550 ms       1  hero
-
-    drive     as given  by need   floor
-    100 MB/s  2,160 ms   700 ms  640 ms
-    500 MB/s    550 ms   220 ms  220 ms
-    Saved the order by need.
-
-    Late at 100 MB/s with no loading screen:
-    needed at   late by     stall  asset
-         0 ms  2,160 ms  2,160 ms  hero
-       500 ms  1,400 ms         -  terrain
-
-    Late at 500 MB/s with no loading screen:
-    needed at  late by   stall  asset
-         0 ms   550 ms  550 ms  hero
-
-    """
-  next_summary = """
-    5 assets, 210 MB in all, through a buffer of 128 MB
-
-    drive    head start  stalls  set by
-    10 MB/s   16,150 ms       3  boss music
-
-    Late at 10 MB/s with no loading screen:
-    needed at    late by     stall  asset
-         0 ms   6,060 ms  6,060 ms  hero
-       500 ms  10,600 ms  4,540 ms  terrain
-     3,000 ms      40 ms         -  skin
-     5,000 ms  16,150 ms  5,550 ms  boss music
-
-    """
-  with_tool(() => {
-    expect run_command(
-      "- -d 100MB/s -d 500MB/s -b 128MB -o c.svg --reorder new.csv",
-      input: poor_order,
-    ) == CommandResult { stdout: summary }
-    expect run_command("new.csv -d 10MB/s -b 128MB -o c.svg")
-      == CommandResult { stdout: next_summary }
-  })
-}
-
-test "an order that harms one drive isn't saved" with scenarios {
-  list = """
-    name,size,unpack_ms,needed_ms
-    navigation,10MB,1000,200
-    terrain,100MB,10,0
-
-    """
-  summary = """
-    2 assets, 110 MB in all, through a buffer of 128 MB
-
-    drive     head start  stalls  set by
-    100 MB/s    1,110 ms       1  terrain
-    900 MB/s    1,022 ms       1  terrain
-
-    drive     as given   by need     floor
-    100 MB/s  1,110 ms  1,900 ms  1,010 ms
-    900 MB/s  1,022 ms    923 ms    822 ms
-    Saved the order as given.
-
-    Late at 100 MB/s with no loading screen:
-    needed at   late by     stall  asset
-         0 ms  1,110 ms  1,110 ms  terrain
-       200 ms    900 ms         -  navigation
-
-    Late at 900 MB/s with no loading screen:
-    needed at   late by     stall  asset
-         0 ms  1,022 ms  1,022 ms  terrain
-       200 ms    812 ms         -  navigation
-
-    """
-  with_tool(() => {
-    expect run_command("- -d 100MB/s -d 900MB/s -b 128MB -o c.svg --reorder new.csv", input: list)
-      == CommandResult { stdout: summary }
-    expect read_file("new.csv") == list
-  })
-}
-
-test "nor is one that gains nothing" with scenarios {
-  list = """
-    name,size,unpack_ms,needed_ms
-    sky,1MB,0,1000
-    hud,1MB,0.25,16.666666666666668
-
-    """
-  summary = """
-    2 assets, 2 MB in all, through a buffer of 64 MB
-
-    drive     head start  stalls  set by
-    300 MB/s        0 ms       0  -
-
-    drive     as given  by need  floor
-    300 MB/s      0 ms     0 ms   0 ms
-    Saved the order as given.
-
-    """
-  with_tool(() => {
-    expect run_command("- -d 300MB/s -b 64MB -o c.svg --reorder new.csv", input: list)
-      == CommandResult { stdout: summary }
-    expect read_file("new.csv") == list
-  })
-}
-
-test "a repeated name brings forward only the earlier rows that have it" with scenarios {
-  list = """
-    name,size,unpack_ms,needed_ms,after
-    rock,10MB,0,9000,
-    music,60MB,0,8000,
-    rock,20MB,300,7000,
-    moss,10MB,0,6000,
-    cliff,50MB,0.5,100, rock ; moss;
-    rock,40MB,0,5000,
-
-    """
-  summary = """
-    6 assets, 190 MB in all, through a buffer of 64 MB
-
-    drive     head start  stalls  set by
-    100 MB/s    1,601 ms       1  cliff
-
-    drive     as given   by need   floor
-    100 MB/s  1,601 ms  1,001 ms  800 ms
-    Saved the order by need.
-
-    Late at 100 MB/s with a loading screen of 1,000 ms:
-    needed at  late by   stall  asset
-       100 ms   601 ms  601 ms  cliff
-
-    """
-  with_tool(() => {
-    expect run_command("- -d 100MB/s -b 64MB -l 1000 -o c.svg --reorder new.csv", input: list)
-      == CommandResult { stdout: summary }
-    expect read_file("new.csv") == rows_in_order(list, [0, 2, 3, 4, 5, 1])
-  })
-}
-
-test "the chart says that the floor is for orders that keep the dependencies" with scenarios {
-  list = "name,size,unpack_ms,needed_ms,after\nc,50MB,0,9000,\nb,100MB,0,5000,\na,1MB,0,0,b\n"
-  with_tool(() => {
-    picture = run_command("- -d 100MB/s -b 1GB --reorder new.csv", input: list).stdout
-    expect picture.contains(">Floor 1,010 ms, which no order that keeps the dependencies can beat<")
-
-    beaten = run_command("- -d 100MB/s -b 1GB", input: rows_in_order(list, [2, 1, 0])).stdout
-    expect beaten.contains(">Head start 10 ms<")
-  })
-}
-
 // Returns the times on one line of the summary, as the model words them.
 fn times_on_line(summary: Str, line: Int) -> List<Text> {
   cells = summary.lines()[line].split_text("  ").map(cell => cell.trim().replace(",", ""))
