@@ -1,0 +1,74 @@
+// Worked examples of the summary.
+import server/scenarios { CommandResult, read_file, run_command }
+import ../main { with_tool }
+import ./lists { header, level }
+
+with scenarios
+
+const harbor: [u8] = embed "../../examples/harbor.csv"
+
+test "drives are compared, and late assets are named" {
+  summary = """
+    3 assets, 80 MB in all, through a buffer of 80 MB
+
+    drive     head start  stalls  set by
+    100 MB/s      201 ms       2  boss
+    1 GB/s         30 ms       1  menu
+
+    Late at 100 MB/s with no loading screen:
+    needed at  late by   stall  asset
+         0 ms   120 ms  120 ms  menu
+       650 ms   201 ms   81 ms  boss
+
+    Late at 1 GB/s with no loading screen:
+    needed at  late by  stall  asset
+         0 ms    30 ms  30 ms  menu
+
+    """
+  with_tool(() => {
+    expect run_command("level.csv -d 100MB/s -d 1GB/s -b 80MB -o c.svg")
+      == CommandResult { stdout: summary }
+  })
+}
+
+test "the README's example gives the figures that it shows" {
+  with_tool(() => {
+    run = run_command("- -d 80MB/s -d 150MB/s -d 500MB/s -b 192MB -o c.svg", input: harbor)
+    expect run.stdout.lines()[3..6] == [
+      "80 MB/s     5,230 ms       7  ocean simulation",
+      "150 MB/s    1,824 ms       3  ocean simulation",
+      "500 MB/s      716 ms       1  docks terrain",
+    ]
+  })
+}
+
+test "a loading screen as long as the head start leaves nothing late" {
+  with_tool(() => {
+    command = "- -d 100MB/s -b 80MB -o c.svg --loading-screen"
+    expect run_command("{command} 200", input: level).stdout.ends_with("1 ms   1 ms  boss\n")
+    expect run_command("{command} 201", input: level).stdout.lines().size == 4
+  })
+}
+
+test "the chart gives the buffer's cost, and the summary doesn't" {
+  list = header + "grass,1MB,8,0\nrock,1MB,8,0\nsand,1MB,8,0\n"
+  summary = """
+    3 assets, 3 MB in all, through a buffer of 1 MB
+
+    drive     head start  stalls  set by
+    100 MB/s       54 ms       1  sand
+
+    Late at 100 MB/s with no loading screen:
+    needed at  late by  stall  asset
+         0 ms    18 ms      -  grass
+         0 ms    36 ms      -  rock
+         0 ms    54 ms  54 ms  sand
+
+    """
+  with_tool(() => {
+    expect run_command("- -d 100MB/s -b 1MB -o c.svg", input: list)
+      == CommandResult { stdout: summary }
+    picture = read_file("c.svg") else panic("it was saved")
+    expect picture.contains(">The buffer adds 16 ms to the load<")
+  })
+}
