@@ -1,7 +1,7 @@
 // No asset's name can break the chart or the terminal.
-import server/scenarios { read_file, run_command }
+import server/scenarios { run_command }
 import ../chart/strict_xml
-import ../main { refusal, with_tool }
+import ../main { refusal, saved_chart, summary_of, with_tool }
 
 with scenarios
 
@@ -58,9 +58,9 @@ test "no name breaks the chart, the summary or a refusal" (pieces: List<NamePiec
     .join("")
 
   with_tool(() => {
-    lines = run_command("- -d 1 -b 2 -o c.svg", input: list).stdout.lines()
+    lines = summary_of(list, "-d 1 -b 2").lines()
     expect lines.size == 8 and lines[3].ends_with("  {shown}") and lines[7].ends_with("  {shown}")
-    expect tooltips(read_file("c.svg") else panic("it was saved")) == [shown]
+    expect tooltips(saved_chart()) == [shown]
     expect run_command("- -d 1 -b 1", input: list)
       == refusal(1, "{shown} is too large: it's 2 B, and the buffer holds 1 B")
   })

@@ -2,7 +2,7 @@
 import server/scenarios { read_file, run_command }
 import ../chart/reading { between }
 import ../chart/strict_xml
-import ../main { with_tool }
+import ../main { saved_chart, with_tool }
 import ../model
 import ../samples { LinkedTrial, Trial, written_ms }
 import ./lists { rows_in_order }
@@ -34,7 +34,7 @@ fn expect_as_predicted(trial: Trial) {
     expect lines[3].ends_with("/s {expected.head_start} {expected.stall_count} {expected.set_by}")
     expect lines[min(7, lines.size)..] == expected.late_rows
 
-    picture = (read_file("c.svg") else panic("it was saved")).replace(",", "")
+    picture = saved_chart().replace(",", "")
     expect picture.contains(">Head start {expected.head_start}<")
     expect picture.contains(" {expected.stalled} in all<") == (expected.stall_count > 0)
     expect_buffer_costs(picture, [trial])
@@ -103,7 +103,7 @@ fn expect_reordered_as_predicted(linked: LinkedTrial, speeds: [Int]) {
     expect summary.contains("\nSaved the order by need.\n") == is_taken
     expect read_file("new.csv") == if is_taken { rows_in_order(list, order) } else { list }
 
-    picture = read_file("c.svg") else panic("it was saved")
+    picture = saved_chart()
     expect strict_xml.elements(picture).any(one => one.text == "By need") == is_taken
     orders: List<Trial> = if is_taken { [trial, Trial { ..trial, rows }] } else { [trial] }
     expect_buffer_costs(picture, orders.flat_map(one => speeds.map(speed => Trial {

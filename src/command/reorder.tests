@@ -1,6 +1,6 @@
 // Worked examples of --reorder.
 import server/scenarios { CommandResult, read_file, run_command }
-import ../main { refusal, with_tool }
+import ../main { expect_summary, refusal, summary_of, with_tool }
 import ./lists { better_order, poor_order, rows_in_order }
 
 with scenarios
@@ -53,10 +53,7 @@ test "the summary compares the orders, and the saved list can be run" {
 
     """
   with_tool(() => {
-    expect run_command(
-      "- -d 100MB/s -d 500MB/s -b 128MB -o c.svg --reorder new.csv",
-      input: poor_order,
-    ) == CommandResult { stdout: summary }
+    expect summary_of(poor_order, "-d 100MB/s -d 500MB/s -b 128MB --reorder new.csv") == summary
     expect run_command("new.csv -d 10MB/s -b 128MB -o c.svg")
       == CommandResult { stdout: next_summary }
   })
@@ -92,11 +89,7 @@ test "an order that harms one drive isn't saved" {
        200 ms    812 ms         -  navigation
 
     """
-  with_tool(() => {
-    expect run_command("- -d 100MB/s -d 900MB/s -b 128MB -o c.svg --reorder new.csv", input: list)
-      == CommandResult { stdout: summary }
-    expect read_file("new.csv") == list
-  })
+  expect_summary(list, "-d 100MB/s -d 900MB/s -b 128MB --reorder new.csv", summary, saved: list)
 }
 
 test "nor is one that gains nothing" {
@@ -117,11 +110,7 @@ test "nor is one that gains nothing" {
     Saved the order as given.
 
     """
-  with_tool(() => {
-    expect run_command("- -d 300MB/s -b 64MB -o c.svg --reorder new.csv", input: list)
-      == CommandResult { stdout: summary }
-    expect read_file("new.csv") == list
-  })
+  expect_summary(list, "-d 300MB/s -b 64MB --reorder new.csv", summary, saved: list)
 }
 
 test "a repeated name brings forward only the earlier rows that have it" {
@@ -150,11 +139,12 @@ test "a repeated name brings forward only the earlier rows that have it" {
        100 ms   601 ms  601 ms  cliff
 
     """
-  with_tool(() => {
-    expect run_command("- -d 100MB/s -b 64MB -l 1000 -o c.svg --reorder new.csv", input: list)
-      == CommandResult { stdout: summary }
-    expect read_file("new.csv") == rows_in_order(list, [0, 2, 3, 4, 5, 1])
-  })
+  expect_summary(
+    list,
+    "-d 100MB/s -b 64MB -l 1000 --reorder new.csv",
+    summary,
+    saved: rows_in_order(list, [0, 2, 3, 4, 5, 1]),
+  )
 }
 
 test "the chart says that the floor is for orders that keep the dependencies" {
@@ -194,8 +184,5 @@ test "without --reorder, the after column is ignored" {
     100 MB/s      400 ms       0  hero
 
     """
-  with_tool(() => {
-    expect run_command("- -d 100MB/s -b 64MB -l 400 -o c.svg", input: depends_on_later_row)
-      == CommandResult { stdout: summary }
-  })
+  expect_summary(depends_on_later_row, "-d 100MB/s -b 64MB -l 400", summary)
 }

@@ -1,6 +1,6 @@
 // How the command reads sizes and speeds, in the list and in the options.
 import server/scenarios { CommandResult, read_file, run_command }
-import ../main { refusal, with_tool }
+import ../main { expect_summary, refusal, with_tool }
 import ./lists { header }
 
 with scenarios
@@ -37,10 +37,7 @@ test "other spellings of a unit mean bytes" {
          0 ms   500 ms  500 ms  terrain
 
     """
-  with_tool(() => {
-    expect run_command("- -d 100mb/s -d 200MB/S -b 1gib -o c.svg", input: list)
-      == CommandResult { stdout: summary }
-  })
+  expect_summary(list, "-d 100mb/s -d 200MB/S -b 1gib", summary)
 }
 
 // Runs the tool with this amount in one place, and amounts that always work in the others.

@@ -1,6 +1,6 @@
 // Worked examples of the summary.
-import server/scenarios { CommandResult, read_file, run_command }
-import ../main { with_tool }
+import server/scenarios { CommandResult, run_command }
+import ../main { saved_chart, summary_of, with_tool }
 import ./lists { header, level }
 
 with scenarios
@@ -44,9 +44,9 @@ test "the README's example gives the figures that it shows" {
 
 test "a loading screen as long as the head start leaves nothing late" {
   with_tool(() => {
-    command = "- -d 100MB/s -b 80MB -o c.svg --loading-screen"
-    expect run_command("{command} 200", input: level).stdout.ends_with("1 ms   1 ms  boss\n")
-    expect run_command("{command} 201", input: level).stdout.lines().size == 4
+    options = "-d 100MB/s -b 80MB --loading-screen"
+    expect summary_of(level, "{options} 200").ends_with("1 ms   1 ms  boss\n")
+    expect summary_of(level, "{options} 201").lines().size == 4
   })
 }
 
@@ -66,9 +66,7 @@ test "the chart gives the buffer's cost, and the summary doesn't" {
 
     """
   with_tool(() => {
-    expect run_command("- -d 100MB/s -b 1MB -o c.svg", input: list)
-      == CommandResult { stdout: summary }
-    picture = read_file("c.svg") else panic("it was saved")
-    expect picture.contains(">The buffer adds 16 ms to the load<")
+    expect summary_of(list, "-d 100MB/s -b 1MB") == summary
+    expect saved_chart().contains(">The buffer adds 16 ms to the load<")
   })
 }

@@ -1,7 +1,7 @@
 // How the command reads times, in the list and in --loading-screen.
 import server/scenarios { CommandResult, run_command }
 import ../assets
-import ../main { refusal, with_tool }
+import ../main { expect_summary, refusal, with_tool }
 import ../samples { written_ms }
 import ../spellings { Meaning }
 import ./lists { header }
@@ -22,10 +22,7 @@ test "a time may have an exponent" {
      1,500 ms    250 ms         -  terrain
 
     """
-  with_tool(() => {
-    expect run_command("- -d 100MB/s -b 1GB -l 2.5e2 -o c.svg", input: list)
-      == CommandResult { stdout: summary }
-  })
+  expect_summary(list, "-d 100MB/s -b 1GB -l 2.5e2", summary)
 }
 
 test "a time may have any number of decimal places" {
@@ -46,10 +43,7 @@ test "a time may have any number of decimal places" {
     33.333333 ms     8 ms   4 ms  sky
 
     """
-  with_tool(() => {
-    expect run_command("- -d 100MB/s -b 64MB -o c.svg", input: list)
-      == CommandResult { stdout: summary }
-  })
+  expect_summary(list, "-d 100MB/s -b 64MB", summary)
 }
 
 test "the rounded time is the one that decides what's late" {
@@ -65,10 +59,7 @@ test "the rounded time is the one that decides what's late" {
          5 ms     1 ms   1 ms  b
 
     """
-  with_tool(() => {
-    expect run_command("- -d 100MB/s -b 64MB -o c.svg", input: list)
-      == CommandResult { stdout: summary }
-  })
+  expect_summary(list, "-d 100MB/s -b 64MB", summary)
 }
 
 test "a time below zero is refused, even if it would round to zero" {

@@ -1,7 +1,7 @@
 // Worked examples of --top.
 import server/scenarios { CommandResult, read_file, run_command }
-import ../main { with_tool }
-import ./lists { better_order, header, mostly_late, poor_order }
+import ../main { expect_summary, summary_of, with_tool }
+import ./lists { better_order, header, mostly_late, poor_order, rows_in_order }
 
 with scenarios
 
@@ -19,10 +19,7 @@ test "--top keeps the asset that sets the head start, and then the longest stall
     and 4 more late assets
 
     """
-  with_tool(() => {
-    expect run_command("- -d 100MB/s -b 64MB -o c.svg --top 2", input: mostly_late)
-      == CommandResult { stdout: summary }
-  })
+  expect_summary(mostly_late, "-d 100MB/s -b 64MB --top 2", summary)
 }
 
 test "each drive's table is cut by itself" {
@@ -47,12 +44,7 @@ test "each drive's table is cut by itself" {
          0 ms    75 ms  75 ms  hero
 
     """
-  with_tool(() => {
-    expect run_command(
-      "- -d 100MB/s -d 400MB/s -d 1000MB/s -b 64MB -l 50 -o c.svg --top 4",
-      input: mostly_late,
-    ) == CommandResult { stdout: summary }
-  })
+  expect_summary(mostly_late, "-d 100MB/s -d 400MB/s -d 1000MB/s -b 64MB -l 50 --top 4", summary)
 }
 
 test "a table that just fits has no line for the rest" {
@@ -72,10 +64,7 @@ test "a table that just fits has no line for the rest" {
      1,000 ms   400 ms       -  market
 
     """
-  with_tool(() => {
-    expect run_command("- -d 100MB/s -b 64MB -o c.svg --top 6", input: mostly_late)
-      == CommandResult { stdout: summary }
-  })
+  expect_summary(mostly_late, "-d 100MB/s -b 64MB --top 6", summary)
 }
 
 test "a tie goes to the row that's higher in the full table" {
@@ -99,10 +88,7 @@ test "a tie goes to the row that's higher in the full table" {
     and 2 more late assets
 
     """
-  with_tool(() => {
-    expect run_command("- -d 100MB/s -b 64MB -o c.svg --top 2", input: list)
-      == CommandResult { stdout: summary }
-  })
+  expect_summary(list, "-d 100MB/s -b 64MB --top 2", summary)
 }
 
 test "the columns fit the rows that are kept, and the tables of drives stay whole" {
@@ -129,17 +115,15 @@ test "the columns fit the rows that are kept, and the tables of drives stay whol
     and 2 more late assets
 
     """
-  with_tool(() => {
-    expect run_command("- -d 100MB/s -b 128MB -o c.svg --reorder new.csv --top 1", input: list)
-      == CommandResult { stdout: summary }
-  })
+  saved = rows_in_order(list, [1, 3, 2, 0])
+  expect_summary(list, "-d 100MB/s -b 128MB --reorder new.csv --top 1", summary, saved)
 }
 
 test "one asset that's left out is singular, and a large count has commas" {
   (top, last_line) = each((1483, "and 1 more late asset"), (1, "and 1,483 more late assets"))
   with_tool(() => {
-    run = run_command("- -d 1 -b 1 -o c.svg --top {top}", input: header + "a,1,0,0\n".repeat(1484))
-    expect run.stdout.lines()[7 + top..] == [last_line]
+    summary = summary_of(header + "a,1,0,0\n".repeat(1484), "-d 1 -b 1 --top {top}")
+    expect summary.lines()[7 + top..] == [last_line]
   })
 }
 
@@ -148,7 +132,7 @@ test "--top compares the figures as they're printed" {
   list = header + "a,0,1.9,0\nb,0,2.2,1\nc,0,0,2.9\nd,0,0.8,3\ne,0,99,4"
   (top, kept) = each((1, "e"), (2, "b e"), (3, "a b e"), (4, "a b c e"))
   with_tool(() => {
-    lines = run_command("- -d 1 -b 1 -o c.svg --top {top}", input: list).stdout.lines()
+    lines = summary_of(list, "-d 1 -b 1 --top {top}").lines()
     expect lines[7..lines.size - 1].map(row => row.last_bytes(1)).join(" ") == kept
   })
 }
