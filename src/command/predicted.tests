@@ -2,7 +2,7 @@
 import server/scenarios { read_file, run_command }
 import ../chart/reading { between }
 import ../chart/strict_xml
-import ../main { saved_chart, with_tool }
+import ../main { saved_chart, summary_of, with_tool }
 import ../model
 import ../samples { LinkedTrial, Trial, written_ms }
 import ./lists { rows_in_order }
@@ -24,15 +24,17 @@ fn expect_buffer_costs(picture: Str, trials: [Trial]) {
   }
 }
 
-fn expect_as_predicted(trial: Trial) {
+fn expect_as_predicted(trial: Trial, top: Int? = none) {
   expected = model.predict(trial)
-  options = "-d {trial.speed} -b {trial.buffer} -l {written_ms(trial.screen)}"
+  var options = "-d {trial.speed} -b {trial.buffer} -l {written_ms(trial.screen)}"
+  if top is some(most) { options.add(" --top {most}") }
   with_tool(() => {
-    run = run_command("- {options} -o c.svg", input: trial.csv())
-    expect run.exit_code == 0 and run.stderr == ""
-    lines = plain_lines(run.stdout)
+    lines = plain_lines(summary_of(trial.csv(), options))
     expect lines[3].ends_with("/s {expected.head_start} {expected.stall_count} {expected.set_by}")
-    expect lines[min(7, lines.size)..] == expected.late_rows
+
+    rows = lines[min(7, lines.size)..]
+    expect rows == if top is some(most) { expected.top_rows(most) } else { expected.late_rows }
+    expect rows.is_empty() or rows.any(row => row.ends_with(" {expected.set_by}"))
 
     picture = saved_chart().replace(",", "")
     expect picture.contains(">Head start {expected.head_start}<")
@@ -41,36 +43,21 @@ fn expect_as_predicted(trial: Trial) {
   })
 }
 
-test "the summary and the chart's figures match an exact model" (seed: u64) {
+test "the summary and the chart's figures match the model" (seed: u64) {
   expect_as_predicted(samples.varied(seed))
 }
 
-test "they match it with every number at either of its limits" {
+test "the summary and the chart's figures match the model, with every number at a limit" {
   expect_as_predicted(samples.each_extreme())
 }
 
-fn expect_cut_as_predicted(trial: Trial, top: Int) {
-  expected = model.predict(trial)
-  options = "-d {trial.speed} -b {trial.buffer} -l {written_ms(trial.screen)} --top {top}"
-  with_tool(() => {
-    run = run_command("- {options} -o c.svg", input: trial.csv())
-    expect run.exit_code == 0 and run.stderr == ""
-    lines = plain_lines(run.stdout)
-    expect lines[3].ends_with("/s {expected.head_start} {expected.stall_count} {expected.set_by}")
-
-    rows = lines[min(7, lines.size)..]
-    expect rows == expected.top_rows(top)
-    expect rows.is_empty() or rows.any(row => row.ends_with(" {expected.set_by}"))
-  })
-}
-
-test "a table that's cut matches the model" (seed: u64, pick: u8) {
+test "a table that --top cuts matches the model" (seed: u64, pick: u8) {
   trial = samples.varied(seed)
-  expect_cut_as_predicted(trial, 1 + Int(pick) % trial.rows.size)
+  expect_as_predicted(trial, top: 1 + Int(pick) % trial.rows.size)
 }
 
-test "it does so with every number at either of its limits" {
-  expect_cut_as_predicted(samples.each_extreme(), each(1, Int.max_value()))
+test "a table that --top cuts matches the model, with every number at a limit" {
+  expect_as_predicted(samples.each_extreme(), top: each(1, Int.max_value()))
 }
 
 // Returns the times on one line of the summary, as the model words them.
