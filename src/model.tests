@@ -168,6 +168,29 @@ pub fn floor(linked: LinkedTrial) -> Text {
   reported(trial, largest)
 }
 
+// What --reorder finds. `drives` has one drive's row of the table of orders for each speed.
+pub data Reordering { order: List<Int>, is_taken: Bool, drives: List<HeadStarts> }
+pub data HeadStarts { given: Text, by_need: Text, floor: Text }
+
+pub fn predict_reordering(linked: LinkedTrial, speeds: [Int]) -> Reordering {
+  order = order_by_need(linked)
+  drives = speeds.map(speed => {
+    trial = Trial { ..linked.trial, speed }
+    HeadStarts {
+      given: predict(trial).head_start,
+      by_need: predict(trial.in_order(order)).head_start,
+      floor: floor(LinkedTrial { ..linked, trial }),
+    }
+  })
+
+  is_taken = drives.any(one => is_shorter(one.by_need, one.given))
+    and not drives.any(one => is_shorter(one.given, one.by_need))
+  Reordering { order, is_taken, drives }
+}
+
+// It compares them as text, since a head start may not fit in an Int.
+pub fn is_shorter(time: Str, other: Str) -> Bool { (time.size, time) < (other.size, other) }
+
 fn positions(count: Int) -> List<Int> { List.filled_by(count, at => at) }
 
 // A time is kept as its nanoseconds multiplied by the drive's speed.

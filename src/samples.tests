@@ -107,6 +107,10 @@ pub fn written_ms(nanoseconds: Int) -> Text {
   "{nanoseconds / 1_000_000}.{(nanoseconds % 1_000_000).zero_pad(6)}"
 }
 
+pub fn Trial.in_order(self, order: [Int]) -> Trial {
+  Trial { ..self, rows: order.map(row => @rows[row]) }
+}
+
 pub fn Trial.csv(self) -> Text {
   var text = "name,size,unpack_ms,needed_ms\n"
   for index, row in @rows {
@@ -129,6 +133,15 @@ pub fn Trial.with_links(self, seed: u64) -> LinkedTrial {
   })
 
   LinkedTrial { trial: self, names, after }
+}
+
+// Each row has a name of its own, and depends on no other.
+pub fn Trial.without_links(self) -> LinkedTrial {
+  LinkedTrial {
+    trial: self,
+    names: List.filled_by(@rows.size, row => row),
+    after: @rows.map(_ => List<Int>()),
+  }
 }
 
 pub fn LinkedTrial.depends(self, row: Int, on: Int) -> Bool {

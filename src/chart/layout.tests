@@ -74,5 +74,5 @@ test "no text overlaps another or leaves its panel" (seed: u64) {
 
 test "none does with every number at either of its limits" {
   trial = samples.each_extreme()
-  expect_text_to_fit(LinkedTrial { trial, names: [0, 1], after: [[], []] }, [trial.speed])
+  expect_text_to_fit(trial.without_links(), [trial.speed])
 }

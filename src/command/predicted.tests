@@ -3,7 +3,7 @@ import server/scenarios { read_file, run_command }
 import ../chart/reading { between }
 import ../chart/strict_xml
 import ../main { saved_chart, summary_of, with_tool }
-import ../model
+import ../model { is_shorter }
 import ../samples { LinkedTrial, Trial, written_ms }
 import ./lists { rows_in_order }
 
@@ -24,9 +24,14 @@ fn expect_buffer_costs(picture: Str, trials: [Trial]) {
   }
 }
 
+fn options_for(trial: Trial, speeds: [Int]) -> Text {
+  drives = speeds.map(speed => "-d {speed}").join(" ")
+  "{drives} -b {trial.buffer} -l {written_ms(trial.screen)}"
+}
+
 fn expect_as_predicted(trial: Trial, top: Int? = none) {
   expected = model.predict(trial)
-  var options = "-d {trial.speed} -b {trial.buffer} -l {written_ms(trial.screen)}"
+  var options = options_for(trial, [trial.speed])
   if top is some(most) { options.add(" --top {most}") }
   with_tool(() => {
     lines = plain_lines(summary_of(trial.csv(), options))
@@ -60,77 +65,120 @@ test "a table that --top cuts matches the model, with every number at a limit" {
   expect_as_predicted(samples.each_extreme(), top: each(1, Int.max_value()))
 }
 
+// A run with --reorder, and what the model expects of it. The options don't include --reorder.
+data Case { linked: LinkedTrial, speeds: List<Int>, options: Text, expected: model.Reordering }
+
+fn Case.new(linked: LinkedTrial, speeds: [Int]) -> Case {
+  options = options_for(linked.trial, speeds)
+  Case { linked, speeds, options, expected: model.predict_reordering(linked, speeds) }
+}
+
+fn varied_case(seed: u64, slowdown: u8) -> Case {
+  trial = samples.varied(seed)
+  Case(trial.with_links(seed), [trial.speed, trial.speed.ceil_div(Int(slowdown) + 1)])
+}
+
+fn each_extreme_case() -> Case {
+  trial = samples.each_extreme()
+  Case(trial.without_links(), [trial.speed])
+}
+
+// Saves the list as new.csv, and returns the summary.
+fn Case.reorder(self) -> Text { summary_of(@linked.csv(), "{@options} --reorder new.csv") }
+
+fn expect_order_saved(case: Case) {
+  list = case.linked.csv()
+  is_taken = case.expected.is_taken
+  with_tool(() => {
+    expect case.reorder().contains("\nSaved the order by need.\n") == is_taken
+    expect read_file("new.csv")
+      == if is_taken { rows_in_order(list, case.expected.order) } else { list }
+  })
+}
+
+test "the saved order matches the model" (seed: u64, slowdown: u8) {
+  expect_order_saved(varied_case(seed, slowdown))
+}
+
+test "the saved order matches the model, with every number at a limit" {
+  expect_order_saved(each_extreme_case())
+}
+
 // Returns the times on one line of the summary, as the model words them.
 fn times_on_line(summary: Str, line: Int) -> List<Text> {
   cells = summary.lines()[line].split_text("  ").map(cell => cell.trim().replace(",", ""))
   cells.filter(cell => cell.ends_with(" ms"))
 }
 
-// It compares them as text, since a head start may not fit in an Int.
-fn is_shorter(time: Str, other: Str) -> Bool { (time.size, time) < (other.size, other) }
-
-fn expect_reordered_as_predicted(linked: LinkedTrial, speeds: [Int]) {
-  trial = linked.trial
-  order = model.order_by_need(linked)
-  rows = order.map(row => trial.rows[row])
-  head_starts = speeds.map(
-    speed => (
-      model.predict(Trial { ..trial, speed }).head_start,
-      model.predict(Trial { ..trial, speed, rows }).head_start,
-    )
-  )
-  is_taken = head_starts.any(((given, by_need)) => is_shorter(by_need, given))
-    and not head_starts.any(((given, by_need)) => is_shorter(given, by_need))
-
-  drives = speeds.map(speed => "-d {speed}").join(" ")
-  options = "{drives} -b {trial.buffer} -l {written_ms(trial.screen)} -o c.svg"
-  list = linked.csv()
+fn expect_orders_compared(case: Case) {
   with_tool(() => {
-    summary = run_command("- {options} --reorder new.csv", input: list).stdout
-    expect summary.contains("\nSaved the order by need.\n") == is_taken
-    expect read_file("new.csv") == if is_taken { rows_in_order(list, order) } else { list }
-
-    picture = saved_chart()
-    expect strict_xml.elements(picture).any(one => one.text == "By need") == is_taken
-    orders: List<Trial> = if is_taken { [trial, Trial { ..trial, rows }] } else { [trial] }
-    expect_buffer_costs(picture, orders.flat_map(one => speeds.map(speed => Trial {
-      ..one,
-      speed,
-    })))
-
-    expect run_command("- {options}", input: list).exit_code == 0
-    expect (read_file("c.svg") == picture) != is_taken
-
-    // The saved list's dependencies can be read again, and it's left as it is.
-    again = run_command("new.csv {options} --reorder again.csv").stdout
-    expect read_file("again.csv") == read_file("new.csv")
-
-    for at, (given, by_need) in head_starts {
-      floor = model.floor(LinkedTrial { ..linked, trial: Trial { ..trial, speed: speeds[at] } })
-      expect times_on_line(summary, 3 + at) == [given]
-      expect times_on_line(summary, 5 + speeds.size + at) == [given, by_need, floor]
-      expect times_on_line(again, 3 + at) == [if is_taken { by_need } else { given }]
-      expect not is_shorter(given, floor) and not is_shorter(by_need, floor)
-      if is_taken {
-        expect between(picture.replace(",", ""), ">Floor ", "<")[at]
-          == "{floor} which no order that keeps the dependencies can beat"
-      }
+    summary = case.reorder()
+    for at, drive in case.expected.drives {
+      expect times_on_line(summary, 3 + at) == [drive.given]
+      expect times_on_line(summary, 5 + case.speeds.size + at)
+        == [drive.given, drive.by_need, drive.floor]
+      expect not is_shorter(drive.given, drive.floor) and not is_shorter(drive.by_need, drive.floor)
     }
   })
 }
 
-test "the saved list and its figures match the model, and hold when it's run" (
-  seed: u64,
-  slowdown: u8,
-) {
-  trial = samples.varied(seed)
-  slower = trial.speed.ceil_div(Int(slowdown) + 1)
-  expect_reordered_as_predicted(trial.with_links(seed), [trial.speed, slower])
+test "both orders' head starts and floor match the model" (seed: u64, slowdown: u8) {
+  expect_orders_compared(varied_case(seed, slowdown))
 }
 
-test "they do so with every number at either of its limits" {
-  trial = samples.each_extreme()
-  expect_reordered_as_predicted(LinkedTrial { trial, names: [0, 1], after: [[], []] }, [
-    trial.speed,
-  ])
+test "both orders' head starts and floor match the model, with every number at a limit" {
+  expect_orders_compared(each_extreme_case())
+}
+
+fn expect_orders_charted(case: Case) {
+  given = case.linked.trial
+  is_taken = case.expected.is_taken
+  rows: List<Trial> = if is_taken { [given, given.in_order(case.expected.order)] } else { [given] }
+  panels = rows.flat_map(trial => case.speeds.map(speed => Trial { ..trial, speed }))
+  floors = case.expected.drives.map(drive => {
+    "{drive.floor} which no order that keeps the dependencies can beat"
+  })
+
+  with_tool(() => {
+    _ = case.reorder()
+    picture = saved_chart()
+    expect strict_xml.elements(picture).any(one => one.text == "By need") == is_taken
+    expect_buffer_costs(picture, panels)
+    if is_taken {
+      expect between(picture.replace(",", ""), ">Floor ", "<") == floors
+    }
+
+    // An order that isn't taken leaves no trace on the chart.
+    _ = summary_of(case.linked.csv(), case.options)
+    expect (saved_chart() == picture) != is_taken
+  })
+}
+
+test "the chart of both orders matches the model" (seed: u64, slowdown: u8) {
+  expect_orders_charted(varied_case(seed, slowdown))
+}
+
+test "the chart of both orders matches the model, with every number at a limit" {
+  expect_orders_charted(each_extreme_case())
+}
+
+// The saved list's dependencies can be read again, and a second --reorder leaves it as it is.
+fn expect_saved_list_to_hold(case: Case) {
+  with_tool(() => {
+    _ = case.reorder()
+    again = run_command("new.csv {case.options} -o c.svg --reorder again.csv").stdout
+    expect read_file("again.csv") == read_file("new.csv")
+    for at, drive in case.expected.drives {
+      reported = if case.expected.is_taken { drive.by_need } else { drive.given }
+      expect times_on_line(again, 3 + at) == [reported]
+    }
+  })
+}
+
+test "the saved list gets its head starts when it's run" (seed: u64, slowdown: u8) {
+  expect_saved_list_to_hold(varied_case(seed, slowdown))
+}
+
+test "the saved list gets its head starts when it's run, with every number at a limit" {
+  expect_saved_list_to_hold(each_extreme_case())
 }
