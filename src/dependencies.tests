@@ -13,7 +13,7 @@ fn complaint(rows: [Str]) -> Text {
   "none"
 }
 
-test "the column is optional" {
+test "the after column is optional" {
   expect parse("name,size,unpack_ms,needed_ms\na,1,0,0") == [Links { name: "a", after: [] }]
 }
 
@@ -22,7 +22,7 @@ test "empty entries and the spaces around a name are ignored" {
   expect links.map(row => row.after.join("|")) == ["", "", "sea bed|a, b"]
 }
 
-test "otherwise a name has to match as it's written" {
+test "but for its spaces, a name in after has to match as it's written" {
   (name, entry) = each(
     ("Rock", "rock"),
     ("a b", "a  b"),

@@ -36,7 +36,7 @@ test "the deadlines and the floor match an exact model" (seed: u64) {
   expect "{floor_for(linked)} ms" == model.floor(linked)
 }
 
-test "they match it with every number at either of its limits" {
+test "the deadlines and the floor match an exact model, with every number at a limit" {
   linked = samples.each_extreme().with_links(each(0, 1, 2))
   expect "{floor_for(linked)} ms" == model.floor(linked)
 }

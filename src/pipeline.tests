@@ -46,6 +46,6 @@ fn stepped_deliveries(level: Level) -> List<Int> {
   deliveries
 }
 
-test "matches a machine that's stepped through time" (level: Level) {
+test "the deliveries match a machine that's stepped through time" (level: Level) {
   expect deliveries_ms(level.assets(), level.buffer()) == stepped_deliveries(level)
 }

@@ -23,7 +23,7 @@ test "the order is taken if it helps on one drive, and changes nothing on anothe
   expect proposal_for("a,10,0,90, b,10,0,5,", each([1000, 9000], [9000, 1000])).is_taken
 }
 
-test "it isn't taken if it does harm on any drive" {
+test "the order isn't taken if it does harm on any drive" {
   rows = "navigation,10,1000,200, terrain,100,10,0,"
   expect proposal_for(rows, [900]).is_taken
   proposal = proposal_for(rows, each([100, 900], [900, 100]))

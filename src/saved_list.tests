@@ -30,7 +30,7 @@ test "any text in a cell reads back the same" (heading: Text, notes: [Text; 3]) 
   expect_cells_kept(heading, notes)
 }
 
-test "so does text that means something in a CSV file" {
+test "text that means something in a CSV file reads back the same" {
   text = each("", " ", "\"", ",", "\r", "\n", "\r\n", "\n\n", "\u{feff}", "\u{0}")
   expect_cells_kept(text, [text, "plain"])
 }

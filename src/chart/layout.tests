@@ -72,7 +72,7 @@ test "no text overlaps another or leaves its panel" (seed: u64) {
   expect_text_to_fit(trial.with_links(seed), [trial.speed, trial.speed.ceil_div(2)])
 }
 
-test "none does with every number at either of its limits" {
+test "no text overlaps another or leaves its panel, with every number at a limit" {
   trial = samples.each_extreme()
   expect_text_to_fit(trial.without_links(), [trial.speed])
 }

@@ -32,7 +32,7 @@ test "each staircase is within half a pixel of its running total" (seed: u64) {
   expect_staircases(reading.drawn(samples.varied(seed)))
 }
 
-test "so it is for drives side by side, on the same axes" (seed: u64, slowdowns: [u8; 3]) {
+test "drives side by side have true staircases, on the same axes" (seed: u64, slowdowns: [u8; 3]) {
   trial = samples.varied(seed)
   charts = reading.panels(trial, slowdowns.map(factor => trial.speed.ceil_div(Int(factor) + 1)))
   for chart in charts {
@@ -41,7 +41,7 @@ test "so it is for drives side by side, on the same axes" (seed: u64, slowdowns:
   }
 }
 
-test "and for both orders, on the same axes" (seed: u64) {
+test "both orders have true staircases, on the same axes" (seed: u64) {
   trial = samples.varied(seed)
   charts = reading.reordered_panels(trial.with_links(seed), [trial.speed, trial.speed.ceil_div(2)])
   for chart in charts {

@@ -56,6 +56,6 @@ test "the shading is where assets are missing, and as deep as their bytes" (seed
   expect_shaded_in_place(reading.drawn(samples.varied(seed)))
 }
 
-test "so it is with every number at either of its limits" {
+test "the shading is where assets are missing, with every number at a limit" {
   expect_shaded_in_place(reading.drawn(samples.each_extreme()))
 }

@@ -25,11 +25,14 @@ test "the play strips show the loading screen, and how much of each column is st
   expect_play_shown(reading.drawn(samples.varied(seed)))
 }
 
-test "they show it for stalls of round lengths" (level: Level, screen_ms: PlayTime) {
+test "the play strips show how much of each column is stalled, with round numbers" (
+  level: Level,
+  screen_ms: PlayTime,
+) {
   expect_play_shown(reading.drawn(level.trial(screen_ms)))
 }
 
-test "they show it with every number at a limit, beside the slowest drive" {
+test "the play strips show how much of each column is stalled, with every number at a limit" {
   trial = samples.each_extreme()
   for chart in reading.panels(trial, [trial.speed, 1]) { expect_play_shown(chart) }
 }
@@ -86,11 +89,13 @@ test "the strip splits each column by its bottlenecks, and the staircase has the
   expect_bottlenecks_shown(reading.drawn(samples.varied(seed)))
 }
 
-test "they do so with round numbers" (level: Level) {
+test "the strip and the staircase show each column's bottlenecks, with round numbers" (
+  level: Level,
+) {
   expect_bottlenecks_shown(reading.drawn(level.trial()))
 }
 
-test "they do so with every number at a limit, beside the slowest drive" {
+test "the strip and the staircase show each column's bottlenecks, with every number at a limit" {
   trial = samples.each_extreme()
   for chart in reading.panels(trial, [trial.speed, 1]) { expect_bottlenecks_shown(chart) }
 }

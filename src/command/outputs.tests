@@ -80,7 +80,7 @@ test "a list that's named as an ordinary file may be saved over a copy of it" {
   })
 }
 
-test "it doesn't share the chart's file, whether or not that exists" {
+test "the saved list doesn't share the chart's file, whether or not that exists" {
   saved = each("c.svg", "./c.svg")
   with_tool(() => {
     if each(false, true) { write_file("c.svg", "an earlier chart") }

@@ -92,7 +92,7 @@ test "an order that harms one drive isn't saved" {
   expect_summary(list, "-d 100MB/s -d 900MB/s -b 128MB --reorder new.csv", summary, saved: list)
 }
 
-test "nor is one that gains nothing" {
+test "an order that gains nothing isn't saved" {
   list = """
     name,size,unpack_ms,needed_ms
     sky,1MB,0,1000

@@ -22,7 +22,7 @@ test "--top keeps the asset that sets the head start, and then the longest stall
   expect_summary(mostly_late, "-d 100MB/s -b 64MB --top 2", summary)
 }
 
-test "each drive's table is cut by itself" {
+test "--top cuts each drive's table by itself" {
   summary = """
     7 assets, 170 MB in all, through a buffer of 64 MB
 
@@ -47,7 +47,7 @@ test "each drive's table is cut by itself" {
   expect_summary(mostly_late, "-d 100MB/s -d 400MB/s -d 1000MB/s -b 64MB -l 50 --top 4", summary)
 }
 
-test "a table that just fits has no line for the rest" {
+test "a table that just fits in --top has no line for the rest" {
   summary = """
     7 assets, 170 MB in all, through a buffer of 64 MB
 
@@ -67,7 +67,7 @@ test "a table that just fits has no line for the rest" {
   expect_summary(mostly_late, "-d 100MB/s -b 64MB --top 6", summary)
 }
 
-test "a tie goes to the row that's higher in the full table" {
+test "--top gives a tie to the row that's higher in the full table" {
   list = """
     name,size,unpack_ms,needed_ms
     sky,10MB,0,0
@@ -91,7 +91,7 @@ test "a tie goes to the row that's higher in the full table" {
   expect_summary(list, "-d 100MB/s -b 64MB --top 2", summary)
 }
 
-test "the columns fit the rows that are kept, and the tables of drives stay whole" {
+test "the columns fit the rows that --top keeps, and the tables of drives stay whole" {
   list = """
     name,size,unpack_ms,needed_ms
     boss music,100MB,50,5000
