@@ -93,6 +93,12 @@ test "an empty asset that's a nanosecond late still shows, though the totals are
   expect bars(picture, "play").has("pink 385..386")
 }
 
+test "a loading screen that lasts under half a column isn't drawn" {
+  // The axis ends at 10 s, so a column lasts nearly 23 ms.
+  expect bars(chart("a,11,0,0 b,9000,0,9500"), "with-head-start") == ["grid 0..440"]
+  expect bars(chart("a,12,0,0 b,9000,0,9500"), "with-head-start") == ["ink 0..1", "grid 1..440"]
+}
+
 test "stalls show just when the loading screen is too short" (level: Level, screen_ms: PlayTime) {
   loading_screen = units.Milliseconds.units(screen_ms * 1_000_000)
   setup = Setup { assets: level.assets(), buffer: level.buffer(), loading_screen }

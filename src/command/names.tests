@@ -1,7 +1,7 @@
 // No asset's name can break the chart or the terminal.
 import server/scenarios { run_command }
 import ../chart/strict_xml
-import ../main { refusal, saved_chart, summary_of, with_tool }
+import ../main { expect_summary, refusal, saved_chart, summary_of, with_tool }
 
 with scenarios
 
@@ -72,4 +72,23 @@ test "a chart with every part is well-formed, and names each panel's late assets
     expect picture.contains("and 1 more late asset")
     expect tooltips(picture) == ["town", "boss", "menu", "boss"]
   })
+}
+
+test "a name is found under an untidy heading, and keeps its comma but not its escape" {
+  list = "Needed_ms, Name ,owner,SIZE,unpack_ms\r\n"
+    + "0,\"sky, day\",art,10MB,0\r\n"
+    + "100,sea\u{1b}[2J,art,10MB,0\r\n"
+  summary = """
+    2 assets, 20 MB in all, through a buffer of 64 MB
+
+    drive     head start  stalls  set by
+    100 MB/s      100 ms       1  sky, day
+
+    Late at 100 MB/s with no loading screen:
+    needed at  late by   stall  asset
+         0 ms   100 ms  100 ms  sky, day
+       100 ms   100 ms       -  sea\u{fffd}[2J
+
+    """
+  expect_summary(list, "-d 100MB/s -b 64MB", summary)
 }

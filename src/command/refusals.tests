@@ -120,3 +120,17 @@ test "every asset that's too large is named, even with --top" {
     expect run == run_command("level.csv -d 1GB/s -b 1MB -o c.svg")
   })
 }
+
+test "an asset that's one byte too large is named though --top is 1, and no chart is made" {
+  list = header + "hud,1MB,0,0\nterrain,80MB,0,0\nmusic,64MB,0,900\nboss,64000001,0,5000\n"
+  stderr = """
+    loadchart: terrain is too large: it's 80 MB, and the buffer holds 64 MB
+    loadchart: boss is too large: it's 64.000001 MB, and the buffer holds 64 MB
+
+    """
+  with_tool(() => {
+    expect run_command("- -d 100MB/s -b 64MB -o c.svg --top 1", input: list)
+      == CommandResult { exit_code: 1, stderr }
+    expect read_file("c.svg") is none
+  })
+}

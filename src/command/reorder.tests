@@ -186,3 +186,37 @@ test "without --reorder, the after column is ignored" {
     """
   expect_summary(depends_on_later_row, "-d 100MB/s -b 64MB -l 400", summary)
 }
+
+test "a misspelled after column is ignored, so its dependencies aren't kept" {
+  list = "name,size,unpack_ms,needed_ms,aftr\nb,100MB,0,5000,\na,1MB,0,0,b\n"
+  summary = """
+    2 assets, 101 MB in all, through a buffer of 1 GB
+
+    drive     head start  stalls  set by
+    100 MB/s    1,010 ms       1  a
+
+    drive     as given  by need  floor
+    100 MB/s  1,010 ms    10 ms  10 ms
+    Saved the order by need.
+
+    Late at 100 MB/s with no loading screen:
+    needed at   late by     stall  asset
+         0 ms  1,010 ms  1,010 ms  a
+
+    """
+  expect_summary(list, "-d 100MB/s -b 1GB --reorder new.csv", summary, rows_in_order(list, [1, 0]))
+}
+
+test "x;y in after means two names, even if a row is named x;y" {
+  list = """
+    name,size,unpack_ms,needed_ms,after
+    x,1MB,0,9000,
+    y,1MB,0,9000,
+    x;y,100MB,0,9000,
+    z,1MB,0,0,x;y
+    """
+  with_tool(() => {
+    _ = summary_of(list, "-d 100MB/s -b 1GB --reorder new.csv")
+    expect read_file("new.csv") == rows_in_order(list, [0, 1, 3, 2])
+  })
+}

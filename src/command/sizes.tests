@@ -72,3 +72,34 @@ test "in every place and mix of cases, a unit is bytes or is refused as bits" {
     expect run_with_amount(place, amount) == expected
   })
 }
+
+test "a fraction of a byte is dropped from a size in kB" {
+  summary = """
+    1 asset, 1.536 kB in all, through a buffer of 1.536 kB
+
+    drive   head start  stalls  set by
+    1 kB/s    1,536 ms       1  font
+
+    Late at 1 kB/s with a loading screen of 1,535 ms:
+    needed at  late by  stall  asset
+         0 ms     1 ms   1 ms  font
+
+    """
+  expect_summary(header + "font,1.5365kB,0,0\n", "-d 1kB/s -b 1536 -l 1535", summary)
+}
+
+test "a fraction is refused in bytes, if it leaves nothing, or with too many digits" {
+  size = each("1536.5", "1536.5B", "0.0001kB", "1.17737483978271484375MiB")
+  with_tool(() => {
+    expect run_command("- -d 1kB/s -b 64MB -o c.svg", input: header + "font,{size},0,0\n")
+      == refusal(2, "size: must be a size, such as 4096, 12.5MB or 64MiB, on line 2")
+    expect read_file("c.svg") is none
+  })
+}
+
+test "a speed in bytes can't have a fraction" {
+  with_tool(() => {
+    expect run_command("level.csv -d 83333333.33 -b 64MB")
+      == refusal(2, "--drive must be a speed above zero, such as 100MB/s (see --help)")
+  })
+}

@@ -1,6 +1,6 @@
 // Worked examples of the summary.
 import server/scenarios { CommandResult, run_command }
-import ../main { saved_chart, summary_of, with_tool }
+import ../main { expect_summary, saved_chart, summary_of, with_tool }
 import ./lists { header, level }
 
 with scenarios
@@ -69,4 +69,35 @@ test "the chart gives the buffer's cost, and the summary doesn't" {
     expect summary_of(list, "-d 100MB/s -b 1MB") == summary
     expect saved_chart().contains(">The buffer adds 16 ms to the load<")
   })
+}
+
+test "assets that just fill the buffer, and arrive just as they're needed, need no head start" {
+  list = header + "terrain,64MB,60,700\nmusic,64MB,0,1340\n"
+  summary = """
+    2 assets, 128 MB in all, through a buffer of 64 MB
+
+    drive     head start  stalls  set by
+    100 MB/s        0 ms       0  -
+
+    """
+  expect_summary(list, "-d 100MB/s -b 64MB", summary)
+}
+
+test "each listed stall is rounded up, so together they can pass the head start" {
+  list = header + "grass,101kB,0,0\nrock,101kB,0,1\nsand,101kB,0,2\nmoss,101kB,0,3\n"
+  summary = """
+    4 assets, 404 kB in all, through a buffer of 64 MB
+
+    drive     head start  stalls  set by
+    100 MB/s        2 ms       4  moss
+
+    Late at 100 MB/s with no loading screen:
+    needed at  late by  stall  asset
+         0 ms     2 ms   2 ms  grass
+         1 ms     2 ms   1 ms  rock
+         2 ms     2 ms   1 ms  sand
+         3 ms     2 ms   1 ms  moss
+
+    """
+  expect_summary(list, "-d 100MB/s -b 64MB", summary)
 }
