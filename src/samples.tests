@@ -25,11 +25,14 @@ pub fn Level.assets(self) -> List<Asset> {
   listed(rows.join(" "))
 }
 
-// Reads rows of "name,size,unpack_ms,needed_ms", with spaces between them.
+// Takes rows of "name,size,unpack_ms,needed_ms", with spaces between them. A fifth cell is `after`.
+pub fn csv_of(rows: Str) -> Text {
+  after = if rows.cut(' ').0.count(",") == 4 { ",after" } else { "" }
+  "name,size,unpack_ms,needed_ms{after}\n{rows.replace(" ", "\n")}"
+}
+
 pub fn listed(rows: Str) -> List<Asset> {
-  assets.parse("name,size,unpack_ms,needed_ms\n{rows.replace(" ", "\n")}") catch _ {
-    panic("a test's rows are valid")
-  }
+  assets.parse(csv_of(rows)) catch _ { panic("a test's rows are valid") }
 }
 
 // Everything that a user gives for one drive. Times are in nanoseconds.

@@ -1,4 +1,5 @@
 // Lays a chart's text out as a browser would.
+import ../runs { run_linked }
 import ../samples { LinkedTrial }
 import ./reading { between }
 import ./svg { Rect }
@@ -57,7 +58,7 @@ fn Label.is_in_place(self, plot_top: Int) -> Bool {
 }
 
 fn expect_text_to_fit(linked: LinkedTrial, speeds: [Int]) {
-  for panel in reading.reordered_panels(linked, speeds) {
+  for panel in reading.panels(run_linked(linked, speeds).reordered()) {
     plot_top = number(between(panel.picture, "class='plot' transform='translate(0 ", ")")[0])
     all = labels(panel.picture)
     expect all.filter(label => not label.is_in_place(plot_top)).map(label => label.words) == []

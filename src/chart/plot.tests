@@ -1,3 +1,4 @@
+import ../runs { run_linked, run_trial }
 import ../samples
 import ./reading { Drawn, levels_by_column, paths, slack }
 
@@ -34,7 +35,8 @@ test "each staircase is within half a pixel of its running total" (seed: u64) {
 
 test "drives side by side have true staircases, on the same axes" (seed: u64, slowdowns: [u8; 3]) {
   trial = samples.varied(seed)
-  charts = reading.panels(trial, slowdowns.map(factor => trial.speed.ceil_div(Int(factor) + 1)))
+  speeds = slowdowns.map(factor => trial.speed.ceil_div(Int(factor) + 1))
+  charts = reading.panels(run_trial(trial, speeds))
   for chart in charts {
     expect_staircases(chart)
     expect chart.last_ms == charts[0].last_ms and chart.top_bytes == charts[0].top_bytes
@@ -43,7 +45,8 @@ test "drives side by side have true staircases, on the same axes" (seed: u64, sl
 
 test "both orders have true staircases, on the same axes" (seed: u64) {
   trial = samples.varied(seed)
-  charts = reading.reordered_panels(trial.with_links(seed), [trial.speed, trial.speed.ceil_div(2)])
+  speeds = [trial.speed, trial.speed.ceil_div(2)]
+  charts = reading.panels(run_linked(trial.with_links(seed), speeds).reordered())
   for chart in charts {
     expect_staircases(chart)
     expect chart.last_ms == charts[0].last_ms and chart.top_bytes == charts[0].top_bytes

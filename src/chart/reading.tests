@@ -1,13 +1,9 @@
 // Reads a chart back from its SVG.
 import big { Integer }
-import ../assets
-import ../dependencies
-import ../outcome { Outcome, Setup }
-import ../proposal { Proposal }
-import ../samples { LinkedTrial, Trial }
-import ../ticks { Drive, Ticks }
-import ../units { Milliseconds }
-import ./page
+import ../outcome { Outcome }
+import ../runs { Run }
+import ../samples { Trial }
+import ../ticks { Ticks }
 import ./svg
 
 // Returns every piece of the text that lies between the two markers.
@@ -104,28 +100,13 @@ pub fn levels_by_column(outlines: [Text]) -> List<List<Int>> {
 // One drive's panel, with the scales that a reader would take from its axes' labels.
 pub data Drawn { outcome: Outcome, picture: Text, last_ms: F64, top_bytes: F64 }
 
-pub fn drawn(trial: Trial) -> Drawn { panels(trial, [trial.speed])[0] }
-
-pub fn panels(trial: Trial, speeds: [Int]) -> List<Drawn> {
-  list = assets.parse(trial.csv()) catch _ { panic("a trial's rows are valid") }
-  loading_screen = Milliseconds.units(trial.screen)
-  setup = Setup { assets: list, buffer: trial.buffer, loading_screen }
-  outcomes = speeds.map(speed => setup.run_on(Drive { speed }))
-  split_panels(page.draw(setup, outcomes, 16), outcomes)
-}
+pub fn drawn(trial: Trial) -> Drawn { panels(runs.run_trial(trial))[0] }
 
 // Returns the panels as given, and then any by need.
-pub fn reordered_panels(linked: LinkedTrial, speeds: [Int]) -> List<Drawn> {
-  loading_screen = Milliseconds.units(linked.trial.screen)
-  setup = Setup { assets: assets.parse(linked.csv()), buffer: linked.trial.buffer, loading_screen }
-  given = speeds.map(speed => setup.run_on(Drive { speed }))
-  proposal = Proposal(setup, dependencies.parse(linked.csv()), given)
-  outcomes = if proposal.is_taken { given + proposal.outcomes } else { given }
-  split_panels(page.draw(setup, given, 16, proposal), outcomes)
-}
-
-fn split_panels(picture: Str, outcomes: [Outcome]) -> List<Drawn> {
-  pieces = picture.split_text("<g class='panel'").list()
+pub fn panels(run: Run) -> List<Drawn> {
+  var outcomes = copy run.outcomes
+  if run.proposed is some(proposal) and proposal.is_taken { outcomes += proposal.outcomes }
+  pieces = run.chart().split_text("<g class='panel'").list()
   expect pieces.size == outcomes.size + 1
   List.filled_by(outcomes.size, at => with_scales(outcomes[at], pieces[at + 1]))
 }

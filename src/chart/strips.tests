@@ -1,4 +1,5 @@
 import ../bottlenecks { Bottleneck }
+import ../runs { run_trial }
 import ../samples { Level, PlayTime }
 import ./reading { Drawn, colors_by_column, pixels_by_column, slack, staircase_colors }
 
@@ -34,7 +35,7 @@ test "the play strips show how much of each column is stalled, with round number
 
 test "the play strips show how much of each column is stalled, with every number at a limit" {
   trial = samples.each_extreme()
-  for chart in reading.panels(trial, [trial.speed, 1]) { expect_play_shown(chart) }
+  for chart in reading.panels(run_trial(trial, [trial.speed, 1])) { expect_play_shown(chart) }
 }
 
 fn shows_screen_until(end: F64, x: Int, color: svg.Color) -> Bool {
@@ -97,5 +98,7 @@ test "the strip and the staircase show each column's bottlenecks, with round num
 
 test "the strip and the staircase show each column's bottlenecks, with every number at a limit" {
   trial = samples.each_extreme()
-  for chart in reading.panels(trial, [trial.speed, 1]) { expect_bottlenecks_shown(chart) }
+  for chart in reading.panels(run_trial(trial, [trial.speed, 1])) {
+    expect_bottlenecks_shown(chart)
+  }
 }
