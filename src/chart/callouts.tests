@@ -27,13 +27,7 @@ test "each label points to where its late asset is needed" (seed: u64) {
     (x, y) = end_of(leaders[index])
     expect due < outcome.deliveries[asset].delivered
     expect (x - chart.x(due)).abs() <= 0.5 + slack
-    expect y >= needed_y(chart, x + 0.5 + slack) - 0.5 - slack
-    expect y <= needed_y(chart, x + 0.5 - slack) + 0.5 + slack
+    expect y >= chart.needed_y(x + 0.5 + slack) - 0.5 - slack
+    expect y <= chart.needed_y(x + 0.5 - slack) + 0.5 + slack
   }
-}
-
-fn needed_y(chart: reading.Drawn, x: F64) -> F64 {
-  chart.y(chart.outcome.deliveries.sum(one => {
-    if chart.x(chart.outcome.play_start + one.needed) <= x { one.size } else { 0 }
-  }))
 }

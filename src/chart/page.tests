@@ -1,6 +1,8 @@
 import ../runs { run_rows, run_trial }
 import ../samples { Level, PlayTime }
-import ./reading { bars, between, groups, paths, pixels_by_column, staircase_colors, words }
+import ./reading {
+  bars, between, groups, panel_texts, paths, pixels_by_column, staircase_colors, words,
+}
 
 // These arrive at 15 and 36 ms. The axes end at 40, so a millisecond is 11 pixels and a byte is 7.
 const pair = "a,10,5,20 b,25,1,30"
@@ -167,11 +169,6 @@ test "the smallest and largest numbers can be drawn" {
   rows = each("a,0,0,0", "a,9e18,{longest},0 b,0,0,{longest}")
   picture = run_rows(rows, [1, Int.max_value()], screen_ms: each(0, 9_223_372_036_854)).chart()
   expect picture.ends_with("</svg>\n") and not picture.contains("NaN")
-}
-
-// Returns the text from the start of each panel to the next panel or row.
-fn panel_texts(picture: Str) -> List<Text> {
-  between(picture, "<g class='panel'", "<g class='row-title'")
 }
 
 test "each drive gets a whole panel for the order by need, which gives the floor" {

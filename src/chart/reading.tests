@@ -15,6 +15,11 @@ pub fn groups(picture: Str, name: Str) -> Text {
   between(picture, "<g class='{name}'", "</g>").join("")
 }
 
+// Returns the text from the start of each panel to the next panel or row.
+pub fn panel_texts(picture: Str) -> List<Text> {
+  between(picture, "<g class='panel'", "<g class='row-title'")
+}
+
 pub fn paths(picture: Str, group: Str) -> List<Text> {
   between(groups(picture, group), " d='", "'")
 }
@@ -106,9 +111,9 @@ pub fn drawn(trial: Trial) -> Drawn { panels(runs.run_trial(trial))[0] }
 pub fn panels(run: Run) -> List<Drawn> {
   var outcomes = copy run.outcomes
   if run.proposed is some(proposal) and proposal.is_taken { outcomes += proposal.outcomes }
-  pieces = run.chart().split_text("<g class='panel'").list()
-  expect pieces.size == outcomes.size + 1
-  List.filled_by(outcomes.size, at => with_scales(outcomes[at], pieces[at + 1]))
+  texts = panel_texts(run.chart())
+  expect texts.size == outcomes.size
+  List.filled_by(outcomes.size, at => with_scales(outcomes[at], texts[at]))
 }
 
 fn with_scales(outcome: Outcome, picture: Str) -> Drawn {
@@ -141,6 +146,13 @@ pub fn Drawn.x(self, time: Ticks) -> F64 {
 }
 
 pub fn Drawn.y(self, bytes: Int) -> F64 { 280.0 - F64(bytes) / @top_bytes * 280.0 }
+
+// The true height of the demand staircase at x.
+pub fn Drawn.needed_y(self, x: F64) -> F64 {
+  @y(@outcome.deliveries.sum(one => {
+    if @x(@outcome.play_start + one.needed) <= x { one.size } else { 0 }
+  }))
+}
 
 // A column's length in time. It's exact, since it's in 440ths of a tick.
 pub fn Drawn.column_time(self) -> Integer {

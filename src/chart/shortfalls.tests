@@ -35,17 +35,10 @@ fn expect_shaded_in_place(chart: Drawn) {
     (from, to) = reading.rounding_to(x)
     top = F64(min(levels[0], levels[1]))
     bottom = F64(max(levels[0], levels[1]))
-    expect needed_y(chart, spans, to) - 0.5 - slack
-      <= top
-      <= needed_y(chart, spans, from) + 0.5 + slack
+    expect chart.needed_y(to) - 0.5 - slack <= top <= chart.needed_y(from) + 0.5 + slack
     expect bottom >= max(in_hand_y(chart, spans, to) - 0.5 - slack, top + 4.0)
-    expect bottom
-      <= max(in_hand_y(chart, spans, from), needed_y(chart, spans, from) + 4.0) + 0.5 + slack
+    expect bottom <= max(in_hand_y(chart, spans, from), chart.needed_y(from) + 4.0) + 0.5 + slack
   }
-}
-
-fn needed_y(chart: Drawn, spans: [Span], x: F64) -> F64 {
-  chart.y(spans.sum(span => if span.due <= x { span.size } else { 0 }))
 }
 
 fn in_hand_y(chart: Drawn, spans: [Span], x: F64) -> F64 {

@@ -1,6 +1,6 @@
 // Compares the whole command with the slow model.
 import server/scenarios { read_file, run_command }
-import ../chart/reading { between }
+import ../chart/reading { between, panel_texts }
 import ../chart/strict_xml
 import ../main { saved_chart, summary_of, with_tool }
 import ../model { is_shorter }
@@ -16,7 +16,7 @@ fn plain_lines(summary: Str) -> List<Text> {
 
 // There's a trial for each of the chart's panels.
 fn expect_buffer_costs(picture: Str, trials: [Trial]) {
-  panels = between(picture.replace(",", ""), "<g class='panel'", "<g class='row-title'")
+  panels = panel_texts(picture.replace(",", ""))
   expect panels.size == trials.size
   for at, panel in panels {
     said = between(panel, ">The buffer adds ", " to the load<")
