@@ -5,9 +5,10 @@ import system
 import ./assets { Asset }
 import ./chart/page
 import ./dependencies { Links }
-import ./outcome { Outcome, Setup }
+import ./outcome { Setup }
 import ./proposal { Proposal }
 import ./report
+import ./results { Results }
 import ./same_file
 import ./saved_list
 import ./ticks { Drive }
@@ -65,16 +66,14 @@ fn main() -> u8 {
   too_large = assets.too_large(setup.assets, setup.buffer)
   if not too_large.is_empty() { return name_too_large(too_large, setup.buffer) }
 
-  outcomes = options.drives.map(speed => setup.run_on(Drive { speed: speed.bytes_per_second }))
+  given = Results(setup, options.drives.map(speed => Drive { speed: speed.bytes_per_second }))
 
   // The list is saved first, so that it's there even if the chart's reader goes away.
-  proposed = reordering.map(one => one.save(setup, outcomes)) catch e {
+  proposed = reordering.map(one => one.save(given)) catch e {
     return complain(exit_output_lost, "{e}")
   }
 
-  write_results(options, setup, outcomes, proposed) catch e {
-    return complain(exit_output_lost, "{e}")
-  }
+  write_results(options, given, proposed) catch e { return complain(exit_output_lost, "{e}") }
 
   0
 }
@@ -97,22 +96,22 @@ fn read_reordering(options: Options, take list: Text) -> Reordering? {
   Reordering { file, list, links }
 }
 
-fn Reordering.save(self, setup: Setup, outcomes: [Outcome]) -> Proposal {
-  proved require every asset in setup.assets { asset.size <= setup.buffer }
-  proved require assets.is_countable(setup.assets)
+fn Reordering.save(self, given: Results) -> Proposal {
+  proved require every asset in given.setup.assets { asset.size <= given.setup.buffer }
+  proved require assets.is_countable(given.setup.assets)
 
-  proposed = Proposal(setup, @links, outcomes)
+  proposed = Proposal(given, @links)
   io.save_or_print(@file, add => add(saved_list.in_order(@list, proposed.saved_order)))
   proposed
 }
 
-fn write_results(options: Options, setup: Setup, outcomes: [Outcome], proposed: Proposal?) {
+fn write_results(options: Options, given: Results, proposed: Proposal?) {
   out = options.out?.path()
-  io.save_or_print(out, add => add(page.draw(setup, outcomes, options.names, proposed)))
+  io.save_or_print(out, add => add(page.draw(given, proposed, options.names)))
 
   // The summary would spoil a chart that went to the same place.
   if out is some(file) and not same_file.is_stdout(file) {
-    io.with_stdout(add => add(report.summary(setup, outcomes, proposed, options.top)))
+    io.with_stdout(add => add(report.summary(given, proposed, options.top)))
   }
 }
 

@@ -3,48 +3,48 @@ import ./assets { is_countable }
 import ./dependencies { Links, is_allowed }
 import ./floor
 import ./outcome { Outcome, Setup }
+import ./results { Results }
 import ./units { Milliseconds }
 
 pub data Proposal {
-  by_need: Setup,
-  outcomes: List<Outcome>,  // how the order by need fares on each drive
-  floors_ms: List<i128>,    // one for each drive
+  by_need: Results,
+  floors_ms: List<i128>,  // one for each drive
   is_taken: Bool,
   saved_order: List<Int>,  // the rows to save, by their positions in the list as given
 }
 
-// `given` has the outcome of `setup` on each drive.
-pub fn Proposal.new(setup: Setup, links: [Links], given: [Outcome]) -> Proposal {
-  proved require every asset in setup.assets { asset.size <= setup.buffer }
-  proved require is_countable(setup.assets)
-  claim links.size == setup.assets.size and is_allowed(result.saved_order, links)
-  claim result.is_taken == is_better(result.outcomes, given)
+pub fn Proposal.new(given: Results, links: [Links]) -> Proposal {
+  proved require every asset in given.setup.assets { asset.size <= given.setup.buffer }
+  proved require is_countable(given.setup.assets)
+  claim links.size == given.setup.assets.size and is_allowed(result.saved_order, links)
+  claim result.is_taken == is_better(result.by_need.outcomes, given.outcomes)
 
   // What's saved is the order that its figures were worked out for.
   claim if result.is_taken {
-    result.by_need == rearranged(setup, result.saved_order)
+    result.by_need.setup == rearranged(given.setup, result.saved_order)
   } else {
-    result.saved_order == range_list(0, setup.assets.size)
+    result.saved_order == range_list(0, given.setup.assets.size)
   }
 
-  claim result.outcomes.size == given.size
-    and every at, outcome in given { result.outcomes[at] == result.by_need.run_on(outcome.drive) }
-
-  claim result.floors_ms.size == given.size
-  claim every at, outcome in given {
-    result.floors_ms[at]
-      == floor.in_ms(setup.assets, dependencies.deadlines(setup.assets, links), outcome.drive)
+  claim result.by_need.outcomes.size == given.outcomes.size
+  claim every at, outcome in given.outcomes {
+    result.by_need.outcomes[at] == result.by_need.setup.run_on(outcome.drive)
   }
 
-  deadlines = dependencies.deadlines(setup.assets, links)
+  claim result.floors_ms.size == given.outcomes.size
+  claim every at, outcome in given.outcomes {
+    list = given.setup.assets
+    result.floors_ms[at] == floor.in_ms(list, dependencies.deadlines(list, links), outcome.drive)
+  }
+
+  drives = given.outcomes.map(outcome => outcome.drive)
+  deadlines = dependencies.deadlines(given.setup.assets, links)
   order = order_by_need(deadlines)
-  by_need = rearranged(setup, order)
-  outcomes = given.map(outcome => by_need.run_on(outcome.drive))
-  is_taken = is_better(outcomes, given)
+  by_need = Results(rearranged(given.setup, order), drives)
+  is_taken = is_better(by_need.outcomes, given.outcomes)
   Proposal {
     by_need,
-    outcomes,
-    floors_ms: given.map(outcome => floor.in_ms(setup.assets, deadlines, outcome.drive)),
+    floors_ms: drives.map(drive => floor.in_ms(given.setup.assets, deadlines, drive)),
     is_taken,
     saved_order: if is_taken { order } else { order_as_given(order.size) },
   }

@@ -6,9 +6,9 @@ test "the order goes by deadline, with ties as given" {
 }
 
 test "lateness still counts from an asset's own need" {
-  proposal = run_rows("music,50,0,900, skin,10,0,800, hero,10,0,0,skin").proposal()
-  late = proposal.outcomes[0].late_assets()
-  expect late.map(one => "{proposal.by_need.assets[one.asset].name} {one.late_ms}") == ["hero 20"]
+  by_need = run_rows("music,50,0,900, skin,10,0,800, hero,10,0,0,skin").proposal().by_need
+  late = by_need.outcomes[0].late_assets()
+  expect late.map(one => "{by_need.setup.assets[one.asset].name} {one.late_ms}") == ["hero 20"]
 }
 
 test "the order is taken if it helps on one drive, and changes nothing on another" {

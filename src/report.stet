@@ -2,6 +2,7 @@
 import unicode
 import ./outcome { Outcome, Setup }
 import ./proposal { Proposal }
+import ./results { Results }
 import ./shortlist
 import ./units { ms_text, rough_size_text, size_text, speed_text }
 
@@ -27,14 +28,15 @@ pub fn describe_left_out(count: Int) -> Text {
 }
 
 // A table that compares the drives, another for any proposal, and then the late assets on each.
-pub fn summary(setup: Setup, outcomes: [Outcome], proposed: Proposal?, most_rows: Int?) -> Text {
-  var text = "{describe(setup)}\n\n{comparison(setup, outcomes)}"
+pub fn summary(given: Results, proposed: Proposal?, most_rows: Int?) -> Text {
+  setup = given.setup
+  var text = "{describe(setup)}\n\n{comparison(given)}"
   if proposed is some(proposal) {
-    text.add("\n{order_table(outcomes, proposal)}")
+    text.add("\n{order_table(given, proposal)}")
     text.add("Saved the order {if proposal.is_taken { "by need" } else { "as given" }}.\n")
   }
 
-  for outcome in outcomes {
+  for outcome in given.outcomes {
     if outcome.stalls.is_empty() { continue }
     text.add("\nLate at {speed_text(outcome.drive.speed)} with {loading_screen(setup)}:\n")
     text.add(late_table(setup, outcome, most_rows))
@@ -43,27 +45,27 @@ pub fn summary(setup: Setup, outcomes: [Outcome], proposed: Proposal?, most_rows
   text
 }
 
-fn comparison(setup: Setup, outcomes: [Outcome]) -> Text {
+fn comparison(given: Results) -> Text {
   var rows: List<List<Text>> = [["drive", "head start", "stalls", "set by"]]
-  for outcome in outcomes {
+  for outcome in given.outcomes {
     rows.push([
       speed_text(outcome.drive.speed),
       ms_text(outcome.head_start_ms),
       outcome.stalls.size.with_commas(),
-      if outcome.deciding_asset is some(asset) { setup.assets[asset].name } else { "-" },
+      if outcome.deciding_asset is some(asset) { given.setup.assets[asset].name } else { "-" },
     ])
   }
 
   unicode.format_table(rows, [:left, :right, :right])
 }
 
-fn order_table(given: [Outcome], proposal: Proposal) -> Text {
+fn order_table(given: Results, proposal: Proposal) -> Text {
   var rows: List<List<Text>> = [["drive", "as given", "by need", "floor"]]
-  for at, outcome in given {
+  for at, outcome in given.outcomes {
     rows.push([
       speed_text(outcome.drive.speed),
       ms_text(outcome.head_start_ms),
-      ms_text(proposal.outcomes[at].head_start_ms),
+      ms_text(proposal.by_need.outcomes[at].head_start_ms),
       ms_text(proposal.floors_ms[at]),
     ])
   }

@@ -2,18 +2,19 @@
 import ./assets
 import ./chart/page
 import ./dependencies
-import ./outcome { Outcome, Setup }
+import ./outcome { Setup }
 import ./proposal { Proposal }
+import ./results { Results }
 import ./samples { LinkedTrial, Trial }
 import ./ticks { Drive }
 import ./units { Milliseconds }
 
-pub data Run { list: Text, setup: Setup, outcomes: List<Outcome>, proposed: Proposal? = none }
+pub data Run { list: Text, given: Results, proposed: Proposal? = none }
 
 // The loading screen is in nanoseconds.
 fn Run.new(list: Str, speeds: [Int], buffer: Int, screen: Int) -> Run {
   setup = Setup { assets: assets.parse(list), buffer, loading_screen: Milliseconds.units(screen) }
-  Run { list, outcomes: speeds.map(speed => setup.run_on(Drive { speed })), setup }
+  Run { list, given: Results(setup, speeds.map(speed => Drive { speed })) }
 }
 
 // The rows are written as for `samples.csv_of`.
@@ -35,11 +36,9 @@ pub fn run_trial(trial: Trial, speeds: List<Int>? = none) -> Run {
   run_linked(trial.without_links(), speeds else [trial.speed])
 }
 
-pub fn Run.proposal(self) -> Proposal { Proposal(@setup, dependencies.parse(@list), @outcomes) }
+pub fn Run.proposal(self) -> Proposal { Proposal(@given, dependencies.parse(@list)) }
 
 // The same run with --reorder.
 pub fn Run.reordered(self) -> Run { Run { ..self, proposed: @proposal() } }
 
-pub fn Run.chart(self, most_names: Int = 16) -> Text {
-  page.draw(@setup, @outcomes, most_names, @proposed)
-}
+pub fn Run.chart(self, most_names: Int = 16) -> Text { page.draw(@given, @proposed, most_names) }

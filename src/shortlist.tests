@@ -2,7 +2,7 @@ import ./runs { run_trial }
 import ./samples
 
 test "no asset is left out while a less harmful one is named" (seed: u64, most: samples.Small) {
-  outcome = run_trial(samples.varied(seed)).outcomes[0]
+  outcome = run_trial(samples.varied(seed)).given.outcomes[0]
   selection = select(outcome, most)
   left_out = outcome.late_assets().filter(late => not selection.worst.has(late))
   expect selection.left_out == left_out.size

@@ -4,6 +4,7 @@ import markup
 import ../outcome { Outcome, Setup }
 import ../proposal { Proposal }
 import ../report
+import ../results { Results }
 import ../shortlist
 import ../units { ms_text, speed_text }
 import ./callouts
@@ -30,27 +31,22 @@ const note_font = Font { color: :muted }
 const heading_room = frame.width + 8
 
 // One order's panels. If it has floors, there's one for each.
-data Row { setup: read Setup, outcomes: [Outcome], name: Str? = none, floors_ms: [i128] = [] }
+data Row { results: read Results, name: Str? = none, floors_ms: [i128]? = none }
 
 data Panel { parts: List<Html>, height: Int }
 
 // Each panel names at most `most_names` late assets.
-pub fn draw(
-  setup: Setup,
-  outcomes: [Outcome],
-  most_names: Int,
-  proposed: Proposal? = none,
-) -> Text {
-  rows = rows_to_draw(setup, outcomes, proposed)
-  end_ms = rows.flat_map(row => row.outcomes.map(frame.end_ms)).max_by(ms => ms)
+pub fn draw(given: Results, proposed: Proposal?, most_names: Int) -> Text {
+  rows = rows_to_draw(given, proposed)
+  end_ms = rows.flat_map(row => row.results.outcomes.map(frame.end_ms)).max_by(ms => ms)
     else panic("there's at least one drive")
   var parts: List<Html> = [
     svg.text(margin, 40, title, Font { size: 22, is_bold: true }),
-    svg.text(margin, 62, report.describe(setup), Font { size: 13, color: :muted }),
+    svg.text(margin, 62, report.describe(given.setup), Font { size: 13, color: :muted }),
     svg.group("legend", legend.draw(), margin, 80),
   ]
 
-  row_width = outcomes.size * panel_pitch
+  row_width = given.outcomes.size * panel_pitch
   var top = header_height
   for row in rows {
     if row.name is some(name) {
@@ -59,15 +55,19 @@ pub fn draw(
     }
 
     // The row's plots are level, though some panels have more to say than others.
-    notes = List.filled_by(row.outcomes.size, index => {
-      notes_on(row.setup, row.outcomes[index], row.floors_ms.get(index))
+    notes = List.filled_by(row.results.outcomes.size, index => {
+      notes_on(
+        row.results.setup,
+        row.results.outcomes[index],
+        row.floors_ms.map(floors => floors[index]),
+      )
     })
 
     most_notes = notes.map(lines => lines.size).max() else panic("there's at least one drive")
     plot_top = notes_top + most_notes * note_pitch
     var tallest = 0
-    for index, outcome in row.outcomes {
-      panel = draw_panel(row.setup, outcome, notes[index], plot_top, end_ms, most_names)
+    for index, outcome in row.results.outcomes {
+      panel = draw_panel(row.results.setup, outcome, notes[index], plot_top, end_ms, most_names)
       tallest = max(tallest, panel.height)
       parts.push(svg.group("panel", panel.parts, margin + gutter + index * panel_pitch, top))
     }
@@ -78,20 +78,15 @@ pub fn draw(
   svg.document(2 * margin + row_width, top, title, parts)
 }
 
-fn rows_to_draw(setup: Setup, outcomes: [Outcome], proposed: Proposal?) -> List<Row> {
+fn rows_to_draw(given: Results, proposed: Proposal?) -> List<Row> {
   if proposed is some(proposal) and proposal.is_taken {
     return [
-      Row { setup, outcomes, name: "As given" },
-      Row {
-        setup: proposal.by_need,
-        outcomes: proposal.outcomes,
-        name: "By need",
-        floors_ms: proposal.floors_ms,
-      },
+      Row { results: given, name: "As given" },
+      Row { results: proposal.by_need, name: "By need", floors_ms: proposal.floors_ms },
     ]
   }
 
-  [Row { setup, outcomes }]
+  [Row { results: given }]
 }
 
 fn row_title(name: Str, width: Int) -> List<Html> {

@@ -94,7 +94,7 @@ test "a loading screen that lasts under half a column isn't drawn" {
 test "stalls show just when the loading screen is too short" (level: Level, screen_ms: PlayTime) {
   run = run_trial(level.trial(screen_ms))
   picture = run.chart()
-  is_too_short = screen_ms < run.outcomes[0].head_start_ms
+  is_too_short = screen_ms < run.given.outcomes[0].head_start_ms
   expect paths(picture, "shortfalls").is_empty() != is_too_short
   expect bars(picture, "play").any(bar => bar.cut(' ').0 is "red" | "pink") == is_too_short
 }

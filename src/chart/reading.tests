@@ -109,8 +109,8 @@ pub fn drawn(trial: Trial) -> Drawn { panels(runs.run_trial(trial))[0] }
 
 // Returns the panels as given, and then any by need.
 pub fn panels(run: Run) -> List<Drawn> {
-  var outcomes = copy run.outcomes
-  if run.proposed is some(proposal) and proposal.is_taken { outcomes += proposal.outcomes }
+  var outcomes = copy run.given.outcomes
+  if run.proposed is some(proposal) and proposal.is_taken { outcomes += proposal.by_need.outcomes }
   texts = panel_texts(run.chart())
   expect texts.size == outcomes.size
   List.filled_by(outcomes.size, at => with_scales(outcomes[at], texts[at]))
