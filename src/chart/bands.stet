@@ -2,6 +2,7 @@
 import ../bottlenecks { Bottleneck, Stretch }
 import ../playback { Stall }
 import ../ticks { Ticks }
+import ./column_time
 import ./frame { Frame, width }
 import ./svg { Color }
 
@@ -19,9 +20,9 @@ table color_of(bottleneck: Bottleneck) -> Color {
 // time in each column, as far as loading goes.
 fn shares_by_column(frame: Frame, stretches: [Stretch]) -> List<List<F64>> {
   last = stretches.last() else return []
-  loading = frame.time_by_column([(0, last.to)])
+  loading = column_time.covered_by(frame, [(0, last.to)])
   blamed = Bottleneck.all.map(kind => {
-    frame.time_by_column(stretches.filter_map(one => {
+    column_time.covered_by(frame, stretches.filter_map(one => {
       if one.bottleneck == kind { (one.from, one.to) } else { none }
     }))
   })
@@ -68,10 +69,10 @@ fn lower_edges(shares: List<F64>) -> List<Int> {
 // What the player sees: the loading screen, and then play with its stalls. A column is only red if
 // play is stalled for at least half of it.
 pub fn of_play(frame: Frame, play_start: Ticks, stalls: [Stall]) -> List<Band> {
-  stalled = frame.time_by_column(stalls.map(stall => (stall.from, stall.to)))
-  column_time = frame.column_time()
+  stalled = column_time.covered_by(frame, stalls.map(stall => (stall.from, stall.to)))
+  whole_column = column_time.whole(frame)
   of_columns(List.filled_by(width, x => {
-    if stalled[x].mul_int(2).compare(column_time) >= 0 {
+    if stalled[x].mul_int(2).compare(whole_column) >= 0 {
       Color.red
     } else if not stalled[x].is_zero() {
       Color.pink

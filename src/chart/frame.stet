@@ -1,6 +1,9 @@
 // The axes of a plot. Curves and bands are worked out for each column of pixels, so that the SVG
 // stays small however many assets there are.
-import big { Integer }
+//
+// A Frame rounds time to whole columns, which is right for placing a mark. It says nothing about
+// how much of a column a span takes up, so whatever depends on that is measured by
+// column_time.stet.
 import markup
 import ../outcome { Outcome, Setup }
 import ../ticks { Drive, Ticks }
@@ -32,43 +35,9 @@ pub fn Frame.x(self, time: Ticks) -> Int { @time.pixel(@ms(time)) }
 pub fn Frame.y(self, bytes: Int) -> Int { height - @bytes.pixel(F64(bytes)) }
 
 // Returns the left and right edges of a span of time. However short it is, it gets a column.
-pub fn Frame.columns(self, from: Ticks, to: Ticks) -> (Int, Int) {
+pub fn Frame.rounded_edges(self, from: Ticks, to: Ticks) -> (Int, Int) {
   left = min(@x(from), width - 1)
   (left, max(@x(to), left + 1))
-}
-
-// A column's edges fall between ticks, so its time is counted in parts, `width` of them to a tick.
-fn in_parts(time: Ticks) -> Integer { Integer.from_i128(time).mul_int(width) }
-
-// How long each column lasts, in parts.
-pub fn Frame.column_time(self) -> Integer {
-  end_ms = Integer.from_float(@time.end()) else panic("an axis has an end")
-  end_ms.mul(Integer.from_i128(@drive.ticks_per_ms()))
-}
-
-// Returns exactly how many parts of each column the spans cover. They're in order, and don't
-// overlap. The axis was chosen with floats and may end a hair early, so the last column takes the
-// rest.
-pub fn Frame.time_by_column(self, spans: [(Ticks, Ticks)]) -> List<Integer> {
-  column_time = @column_time()
-  var times = List<Integer>(), ended = 0, ended_time: Ticks = 0, covered_before = in_parts(0)
-  for x in 1..=width {
-    edge = column_time.mul_int(x)
-    ending =
-      spans[ended..].partition_point(span => x == width or in_parts(span.1).compare(edge) <= 0)
-    ended_time += spans[ended..ended + ending].sum(((from, to)) => to - from)
-    ended += ending
-
-    var covered = in_parts(ended_time)
-    if spans.get(ended) is some((from, _)) and in_parts(from).compare(edge) < 0 {
-      covered = covered.add(edge.sub(in_parts(from)))
-    }
-
-    times.push(covered.sub(covered_before))
-    covered_before = covered
-  }
-
-  times
 }
 
 // A running total's y at each x, from 0 through `width`.

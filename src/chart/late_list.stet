@@ -41,11 +41,11 @@ fn row(frame: Frame, outcome: Outcome, late: LateAsset, name: Str) -> List<Html>
     svg.text(0, 12, name_font.shorten(name, width - figures_font.width_of(figures) - 8), name_font),
     svg.text(width, 12, figures, figures_font),
     svg.rect(bar((0, width)), :grid),
-    svg.rect(bar(frame.columns(due, delivery.delivered)), :red, shortfalls.opacity),
+    svg.rect(bar(frame.rounded_edges(due, delivery.delivered)), :red, shortfalls.opacity),
   ]
 
   if late.stall_start is some(from) {
-    parts.push(svg.rect(bar(frame.columns(from, delivery.delivered)), :red))
+    parts.push(svg.rect(bar(frame.rounded_edges(from, delivery.delivered)), :red))
   }
 
   parts

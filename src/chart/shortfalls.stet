@@ -66,7 +66,7 @@ fn gaps_by_column(frame: Frame, steps: [Step]) -> List<Gap?> {
     if step.missing_assets == 0 { continue }
     top = frame.y(step.needed_bytes)
     bottom = max(frame.y(step.needed_bytes - step.missing_bytes), top + least_thickness)
-    (left, right) = frame.columns(step.at, steps[index + 1].at)
+    (left, right) = frame.rounded_edges(step.at, steps[index + 1].at)
     for x in left..right {
       earlier = gaps[x] else Gap { top, bottom }
       gaps[x] = Gap { top: min(top, earlier.top), bottom: max(bottom, earlier.bottom) }

@@ -8,11 +8,11 @@ import ./svg { Font, Rect }
 const pitch = 18
 pub const height = 3 * pitch
 
-pub fn draw(axes: Frame, outcome: Outcome) -> List<Html> {
+pub fn draw(frame: Frame, outcome: Outcome) -> List<Html> {
   [
-    strip(0, "bottleneck", bands.of_bottlenecks(axes, outcome.stretches)),
-    strip(1, "play", bands.of_play(axes, outcome.play_start, outcome.stalls)),
-    strip(2, "with head start", bands.of_play(axes, outcome.head_start(), [])),
+    strip(0, "bottleneck", bands.of_bottlenecks(frame, outcome.stretches)),
+    strip(1, "play", bands.of_play(frame, outcome.play_start, outcome.stalls)),
+    strip(2, "with head start", bands.of_play(frame, outcome.head_start(), [])),
   ]
 }
 
