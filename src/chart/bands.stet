@@ -4,17 +4,12 @@ import ../playback { Stall }
 import ../ticks { Ticks }
 import ./column_time
 import ./frame { Frame, width }
+import ./palette { Sight, color_of }
 import ./svg { Color }
 
 pub const thickness = 12
 
 pub data Band { left: Int, right: Int, color: Color, top: Int = 0, bottom: Int = thickness }
-
-table color_of(bottleneck: Bottleneck) -> Color {
-  :drive     => :blue
-  :unpacking => :green
-  :buffer    => :amber
-}
 
 // Stretches can be far narrower than a pixel. This returns each bottleneck's share of the loading
 // time in each column, as far as loading goes.
@@ -66,22 +61,24 @@ fn lower_edges(shares: List<F64>) -> List<Int> {
   })
 }
 
-// What the player sees: the loading screen, and then play with its stalls. A column is only red if
-// play is stalled for at least half of it.
+// What the player sees: the loading screen, and then play with its stalls. A column only counts as
+// a stall if play is stalled for at least half of it.
 pub fn of_play(frame: Frame, play_start: Ticks, stalls: [Stall]) -> List<Band> {
   stalled = column_time.covered_by(frame, stalls.map(stall => (stall.from, stall.to)))
   whole_column = column_time.whole(frame)
-  of_columns(List.filled_by(width, x => {
+  sights = List.filled_by(width, x => {
     if stalled[x].mul_int(2).compare(whole_column) >= 0 {
-      Color.red
+      Sight.stall
     } else if not stalled[x].is_zero() {
-      Color.pink
+      Sight.brief_stalls
     } else if x < frame.x(play_start) {
-      Color.ink
+      Sight.loading_screen
     } else {
-      Color.grid
+      Sight.play
     }
-  }))
+  })
+
+  of_columns(sights.map(sight => sight.color))
 }
 
 // Joins neighboring columns of one color.

@@ -76,12 +76,12 @@ pub fn Frame.grid(self) -> Html {
   font = Font { size: 11, color: :muted }
   for mark in @bytes.marks(axis.byte_units) {
     y = height - mark.pixel
-    parts.push(svg.line("M0 {y}H{width}", Pen { color: :grid }))
+    parts.push(svg.line("M0 {y}H{width}", Pen { color: :light_gray }))
     parts.push(svg.text(-8, y + 4, mark.label, Font { ..font, anchor: :end }))
   }
 
   for mark in @time.marks(axis.time_units) {
-    parts.push(svg.line("M{mark.pixel} 0V{height + 4}", Pen { color: :grid }))
+    parts.push(svg.line("M{mark.pixel} 0V{height + 4}", Pen { color: :light_gray }))
     parts.push(svg.text(mark.pixel, height + 17, mark.label, Font { ..font, anchor: :middle }))
   }
 

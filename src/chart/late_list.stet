@@ -5,7 +5,7 @@ import ../report
 import ../shortlist { Selection }
 import ../units { ms_text }
 import ./frame { Frame, width }
-import ./shortfalls
+import ./palette { Sight, shortfall_color, shortfall_opacity }
 import ./svg { Font, Rect }
 
 const row_height = 24
@@ -32,6 +32,7 @@ pub fn draw(frame: Frame, setup: Setup, outcome: Outcome, selection: Selection) 
 fn row(frame: Frame, outcome: Outcome, late: LateAsset, name: Str) -> List<Html> {
   delivery = outcome.deliveries[late.asset]
   due = outcome.play_start + delivery.needed
+  lateness = bar(frame.rounded_edges(due, delivery.delivered))
   stall_note = if late.stall_ms > 0 { "stalls {ms_text(late.stall_ms)} · " } else { "" }
   figures = "{stall_note}{ms_text(late.late_ms)} late"
   figures_font = Font { size: 11, color: :muted, anchor: :end }
@@ -40,12 +41,12 @@ fn row(frame: Frame, outcome: Outcome, late: LateAsset, name: Str) -> List<Html>
     svg.tooltip(name),
     svg.text(0, 12, name_font.shorten(name, width - figures_font.width_of(figures) - 8), name_font),
     svg.text(width, 12, figures, figures_font),
-    svg.rect(bar((0, width)), :grid),
-    svg.rect(bar(frame.rounded_edges(due, delivery.delivered)), :red, shortfalls.opacity),
+    svg.rect(bar((0, width)), :light_gray),
+    svg.rect(lateness, shortfall_color, shortfall_opacity),
   ]
 
   if late.stall_start is some(from) {
-    parts.push(svg.rect(bar(frame.rounded_edges(from, delivery.delivered)), :red))
+    parts.push(svg.rect(bar(frame.rounded_edges(from, delivery.delivered)), Sight.stall.color))
   }
 
   parts

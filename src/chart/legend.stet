@@ -1,27 +1,19 @@
 // The key to the chart's lines and colors. It fits above a single panel.
 import markup
+import ../bottlenecks { Bottleneck }
+import ./palette { Sight, color_of, shortfall_color, shortfall_opacity }
 import ./plot
-import ./shortfalls
 import ./svg { Color, Font, Pen, Rect }
 
 pub fn draw() -> List<Html> {
   [
-    row(0, "Delivered, held back by", [
-      (swatch(:blue), "drive"),
-      (swatch(:green), "unpacking"),
-      (swatch(:amber), "buffer"),
-    ]),
+    row(0, "Delivered, held back by", Bottleneck.all.map(one => (swatch(color_of(one)), one.name))),
     row(1, "Needed", [
       (stroke(plot.demand_pen), "demand"),
-      (swatch(:red, shortfalls.opacity), "shortfall"),
+      (swatch(shortfall_color, shortfall_opacity), "shortfall"),
       (stroke(plot.shifted_demand_pen), "demand with head start"),
     ]),
-    row(2, "The player sees", [
-      (swatch(:grid), "play"),
-      (swatch(:pink), "brief stalls"),
-      (swatch(:red), "stall"),
-      (swatch(:ink), "loading screen"),
-    ]),
+    row(2, "The player sees", Sight.all.map(sight => (swatch(sight.color), sight.label))),
   ]
 }
 

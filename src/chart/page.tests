@@ -51,23 +51,23 @@ test "a shortfall is shaded from the need until the delivery" {
   picture = run_rows(pair).chart()
   expect paths(picture, "shortfalls") == ["M330 210V35H396V210H330Z"]
   expect paths(picture, "washes") == ["M330 35V0H396V35H330Z"]
-  expect bars(picture, "play") == ["grid 0..330", "red 330..396", "grid 396..440"]
-  expect bars(picture, "with-head-start") == ["ink 0..66", "grid 66..440"]
+  expect bars(picture, "play") == ["light_gray 0..330", "red 330..396", "light_gray 396..440"]
+  expect bars(picture, "with-head-start") == ["ink 0..66", "light_gray 66..440"]
 }
 
 test "many brief stalls don't look like a freeze" {
   // Play stalls for 31 ms in all, and loading takes 3,030 of the axis's 3,500.
   picture =
     run_rows(List.filled_by(3000, at => "tile,101kB,0,{at}").join(" "), [100_000_000]).chart()
-  expect bars(picture, "play") == ["pink 0..381", "grid 381..440"]
+  expect bars(picture, "play") == ["pink 0..381", "light_gray 381..440"]
   expect words(picture).has("brief stalls")
 }
 
 test "a column that's stalled for just half of its time is red" {
   expect bars(run_rows("a,10,5,20 b,25,1,35.5").chart(), "play")
-    == ["grid 0..390", "red 390..396", "grid 396..440"]
+    == ["light_gray 0..390", "red 390..396", "light_gray 396..440"]
   expect bars(run_rows("a,10,5,20 b,25,1,35.500001").chart(), "play")
-    == ["grid 0..390", "pink 390..391", "red 391..396", "grid 396..440"]
+    == ["light_gray 0..390", "pink 390..391", "red 391..396", "light_gray 396..440"]
 }
 
 test "a stall that's too short for a float still shows, even past the axis's end" {
@@ -75,7 +75,7 @@ test "a stall that's too short for a float still shows, even past the axis's end
   size = 1_000_000_000_000_000_000
   row = samples.TrialRow { size, unpack: 1, needed: size - 999_999 }
   trial = samples.Trial { rows: [row], speed: 1_000_000_000, buffer: size, screen: 999_999 }
-  expect bars(run_trial(trial).chart(), "play") == ["grid 0..439", "pink 439..440"]
+  expect bars(run_trial(trial).chart(), "play") == ["light_gray 0..439", "pink 439..440"]
 }
 
 test "an empty asset that's a nanosecond late still shows, though the totals are ahead" {
@@ -86,9 +86,10 @@ test "an empty asset that's a nanosecond late still shows, though the totals are
 
 test "a loading screen that lasts under half a column isn't drawn" {
   // The axis ends at 10 s, so a column lasts nearly 23 ms.
-  expect bars(run_rows("a,11,0,0 b,9000,0,9500").chart(), "with-head-start") == ["grid 0..440"]
+  expect bars(run_rows("a,11,0,0 b,9000,0,9500").chart(), "with-head-start")
+    == ["light_gray 0..440"]
   expect bars(run_rows("a,12,0,0 b,9000,0,9500").chart(), "with-head-start")
-    == ["ink 0..1", "grid 1..440"]
+    == ["ink 0..1", "light_gray 1..440"]
 }
 
 test "stalls show just when the loading screen is too short" (level: Level, screen_ms: PlayTime) {
@@ -104,7 +105,7 @@ test "late assets are named, and others aren't" {
   expect words(groups(picture, "late")) == ["b", "stalls 6 ms · 6 ms late"]
   expect words(groups(picture, "callouts")) == ["b"]
   expect paths(picture, "callouts") == ["M330 30v5"]
-  expect bars(picture, "late") == ["grid 0..440", "red 330..396", "red 330..396"]
+  expect bars(picture, "late") == ["light_gray 0..440", "red 330..396", "red 330..396"]
   expect words(groups(picture, "heading"))[2..]
     == ["The head start is set by b", "1 stall with no loading screen, 6 ms in all"]
 }

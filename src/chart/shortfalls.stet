@@ -4,9 +4,8 @@ import markup
 import ../demand { Step }
 import ../outcome { Outcome }
 import ./frame { Frame, width }
+import ./palette { shortfall_color, shortfall_opacity }
 import ./svg
-
-pub const opacity = 0.45
 
 // The smallest asset can stall play, so its shortfall has to show. Even then the curves can cover
 // it, so the space above it gets a pale wash.
@@ -21,9 +20,9 @@ pub fn draw(frame: Frame, outcome: Outcome) -> Html {
   for run in gaps_by_column(frame, steps).chunks_by(gap => gap is none) {
     gaps = run.filter_map(gap => gap)
     if not gaps.is_empty() {
-      shapes.push(svg.area(outline(left, gaps), :red, opacity))
+      shapes.push(svg.area(outline(left, gaps), shortfall_color, shortfall_opacity))
       above = gaps.map(gap => Gap { top: 0, bottom: gap.top })
-      washes.push(svg.area(outline(left, above), :red, wash_opacity))
+      washes.push(svg.area(outline(left, above), shortfall_color, wash_opacity))
     }
 
     left += run.size

@@ -40,7 +40,7 @@ test "the play strips show how much of each column is stalled, with every number
 
 fn shows_screen_until(end: F64, x: Int, color: svg.Color) -> Bool {
   middle = F64(x) + 0.5
-  (color is :ink and middle <= end + slack) or (color is :grid and middle >= end - slack)
+  (color is :ink and middle <= end + slack) or (color is :light_gray and middle >= end - slack)
 }
 
 const top_to_bottom: [(Bottleneck, svg.Color); 3] = [

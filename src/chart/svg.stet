@@ -7,7 +7,7 @@ pub table Color | hex: Str {
   ink           | "#1f2733"
   muted         | "#626d7d"
   idle          | "#aab2bf"
-  grid          | "#e7eaef"
+  light_gray    | "#e7eaef"
   blue          | "#2c6ecb"
   green         | "#0f9d84"
   amber         | "#eba117"
