@@ -7,58 +7,28 @@ import ./frame { Frame, width }
 import ./palette { Sight, color_of }
 import ./svg { Color }
 
-pub const thickness = 12
+const thickness = 12
 
-pub data Band { left: Int, right: Int, color: Color, top: Int = 0, bottom: Int = thickness }
+// Part of a column, in pixels from the top of its strip.
+pub data Layer { color: Color, top: Int, bottom: Int }
 
-// Stretches can be far narrower than a pixel. This returns each bottleneck's share of the loading
-// time in each column, as far as loading goes.
-fn shares_by_column(frame: Frame, stretches: [Stretch]) -> List<List<F64>> {
-  last = stretches.last() else return []
-  loading = column_time.covered_by(frame, [(0, last.to)])
-  blamed = Bottleneck.all.map(kind => {
-    column_time.covered_by(frame, stretches.filter_map(one => {
-      if one.bottleneck == kind { (one.from, one.to) } else { none }
-    }))
-  })
+// A layer that runs across neighboring columns.
+pub data Band { left: Int, right: Int, layer: Layer }
 
-  List.filled_by(max(frame.x(last.to), 1), x => {
-    blamed.map(times => times[x].divide_to_float(loading[x]) else panic("it has some loading"))
-  })
-}
+// The fraction of a column's loading time that one bottleneck has.
+data Share { bottleneck: Bottleneck, fraction: F64 }
 
 // Each column takes the color of the bottleneck that has most of it.
 pub fn of_main_bottlenecks(frame: Frame, stretches: [Stretch]) -> List<Band> {
-  of_columns(shares_by_column(frame, stretches).map(shares => {
-    color_of(Bottleneck.all.max_by(one => shares[Int(one)]) else panic("there are three"))
+  joined(shares_by_column(frame, stretches).map(shares => {
+    main = shares.max_by(share => share.fraction) else panic("each bottleneck has a share")
+    solid(color_of(main.bottleneck))
   }))
 }
 
 // Each column is split from top to bottom among the bottlenecks, by their shares.
 pub fn of_bottlenecks(frame: Frame, stretches: [Stretch]) -> List<Band> {
-  var bands = List<Band>(), left = 0
-  for run in shares_by_column(frame, stretches).map(lower_edges).chunks_by(edges => edges) {
-    var top = 0
-    for kind in Bottleneck.all {
-      bottom = run[0][Int(kind)]
-      if bottom > top {
-        bands.push(Band { left, right: left + run.size, color: color_of(kind), top, bottom })
-      }
-
-      top = bottom
-    }
-
-    left += run.size
-  }
-
-  bands
-}
-
-// It rounds the edges and not the heights, so that the shares fill the column.
-fn lower_edges(shares: List<F64>) -> List<Int> {
-  List.filled_by(shares.size, at => {
-    (shares[..at + 1].sum() * F64(thickness)).round().to_int() else panic("a share is a fraction")
-  })
+  joined(shares_by_column(frame, stretches).map(shares => split(shares)))
 }
 
 // What the player sees: the loading screen, and then play with its stalls. A column only counts as
@@ -78,14 +48,53 @@ pub fn of_play(frame: Frame, play_start: Ticks, stalls: [Stall]) -> List<Band> {
     }
   })
 
-  of_columns(sights.map(sight => sight.color))
+  joined(sights.map(sight => solid(sight.color)))
 }
 
-// Joins neighboring columns of one color.
-fn of_columns(colors: [Color]) -> List<Band> {
+// Stretches can be far narrower than a pixel. This returns every bottleneck's share of each column,
+// as far as loading goes.
+fn shares_by_column(frame: Frame, stretches: [Stretch]) -> List<List<Share>> {
+  last = stretches.last() else return []
+  loading = column_time.covered_by(frame, [(0, last.to)])
+  blamed = Bottleneck.all.map(bottleneck => {
+    spans = stretches.filter_map(one => if one.bottleneck == bottleneck {
+      (one.from, one.to)
+    } else {
+      none
+    })
+
+    (bottleneck, column_time.covered_by(frame, spans))
+  })
+
+  List.filled_by(max(frame.x(last.to), 1), x => blamed.map(((bottleneck, times)) => {
+    fraction = times[x].divide_to_float(loading[x]) else panic("the column has some loading")
+    Share { bottleneck, fraction }
+  }))
+}
+
+fn solid(color: Color) -> List<Layer> { [Layer { color, top: 0, bottom: thickness }] }
+
+// It rounds the edges and not the heights, so that the layers fill the column.
+fn split(shares: [Share]) -> List<Layer> {
+  var layers = List<Layer>(), filled = 0.0, top = 0
+  for share in shares {
+    filled += share.fraction
+    bottom = (filled * F64(thickness)).round().to_int() else panic("a share is a fraction")
+    if bottom > top {
+      layers.push(Layer { color: color_of(share.bottleneck), top, bottom })
+    }
+
+    top = bottom
+  }
+
+  layers
+}
+
+// Joins neighboring columns that have the same layers.
+fn joined(columns: [List<Layer>]) -> List<Band> {
   var bands = List<Band>(), left = 0
-  for run in colors.chunks_by(color => color) {
-    bands.push(Band { left, right: left + run.size, color: run[0] })
+  for run in columns.chunks_by(layers => layers) {
+    for layer in run[0] { bands.push(Band { left, right: left + run.size, layer }) }
     left += run.size
   }
 

@@ -39,8 +39,8 @@ fn delivery(frame: Frame, outcome: Outcome) -> Html {
   var fills = List<Html>(), lines = List<Html>(), loaded = 0
   for band in bands.of_main_bottlenecks(frame, outcome.stretches) {
     path = curve.path(band.left, band.right)
-    fills.push(svg.area("{path}V{height}H{band.left}", band.color, 0.22))
-    lines.push(svg.line(path, Pen { color: band.color, width: 2.5 }))
+    fills.push(svg.area("{path}V{height}H{band.left}", band.layer.color, 0.22))
+    lines.push(svg.line(path, Pen { color: band.layer.color, width: 2.5 }))
     loaded = band.right
   }
 

@@ -1,7 +1,7 @@
 // The bars below a plot, which share its time axis.
 import markup
 import ../outcome { Outcome }
-import ./bands { Band }
+import ./bands { Band, Layer }
 import ./frame { Frame }
 import ./svg { Font, Rect }
 
@@ -17,18 +17,15 @@ pub fn draw(frame: Frame, outcome: Outcome) -> List<Html> {
 }
 
 fn strip(row: Int, label: Str, colored: [Band]) -> Html {
-  var parts = colored.map(band => {
-    svg.rect(
-      Rect {
-        x: band.left,
-        y: band.top,
-        width: band.right - band.left,
-        height: band.bottom - band.top,
-      },
-      band.color,
-    )
-  })
-
+  var parts = colored.map(rectangle)
   parts.push(svg.text(-8, 10, label, Font { size: 11, color: :muted, anchor: :end }))
   svg.group(label.replace(" ", "-"), parts, y: row * pitch)
+}
+
+fn rectangle(band: Band) -> Html {
+  Layer { color, top, bottom } = band.layer
+  svg.rect(
+    Rect { x: band.left, y: top, width: band.right - band.left, height: bottom - top },
+    color,
+  )
 }
