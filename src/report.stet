@@ -3,7 +3,7 @@ import unicode
 import ./outcome { Outcome, Setup }
 import ./proposal { Proposal }
 import ./results { Results }
-import ./shortlist
+import ./shortlist { Shortlist }
 import ./units { ms_text, rough_size_text, size_text, speed_text }
 
 pub fn describe(setup: Setup) -> Text {
@@ -74,15 +74,15 @@ fn order_table(given: Results, proposal: Proposal) -> Text {
 }
 
 fn late_table(setup: Setup, outcome: Outcome, most_rows: Int?) -> Text {
-  listing = shortlist.listing(outcome, most_rows)
+  listed = Shortlist(outcome, most_rows)
   var rows: List<List<Text>> = [["needed at", "late by", "stall", "asset"]]
-  for late in take listing.rows {
+  for late in take listed.rows {
     asset = setup.assets[late.asset]
     stall = if late.stall_ms > 0 { ms_text(late.stall_ms) } else { "-" }
     rows.push([ms_text(asset.needed), ms_text(late.late_ms), stall, asset.name])
   }
 
   var text = unicode.format_table(rows, [:right, :right, :right])
-  if listing.left_out > 0 { text.add("{describe_left_out(listing.left_out)}\n") }
+  if listed.left_out > 0 { text.add("{describe_left_out(listed.left_out)}\n") }
   text
 }

@@ -3,8 +3,9 @@ import ./assets { is_countable }
 import ./outcome { LateAsset, Outcome, Setup }
 import ./ticks { Drive }
 
-// `worst` has the most harmful first.
-pub data Selection { worst: List<LateAsset>, left_out: Int }
+// A panel of the chart and a table of the summary each show one. Its rows are in the order that
+// play needs them, and `left_out` counts the other late assets.
+pub data Shortlist { rows: List<LateAsset>, left_out: Int }
 
 spec fn is_preferred(outcome: Outcome, one: LateAsset, other: LateAsset) -> Bool {
   if outcome.deciding_asset == other.asset { return false }
@@ -14,24 +15,7 @@ spec fn is_preferred(outcome: Outcome, one: LateAsset, other: LateAsset) -> Bool
   outcome.is_listed_before(one, other)
 }
 
-// Prefers the asset that sets the head start, then the longest stalls, and then the latest assets.
-// The sort is stable, so a tie goes to the one that's needed first, and then that's read first.
-pub fn select(outcome: Outcome, most: Int) -> Selection {
-  var worst = outcome.late_assets()
-  worst.sort_by(late => (outcome.deciding_asset != late.asset, -late.stall_ms, -late.late_ms))
-  late_count = worst.size
-  worst.truncate(most)
-  Selection { left_out: late_count - worst.size, worst }
-}
-
-pub fn Selection.in_play_order(self, outcome: Outcome) -> List<LateAsset> {
-  @worst.sorted_by(late => (outcome.deliveries[late.asset].needed, late.asset))
-}
-
-// One drive's table of late assets. Its rows are in the order that play needs them.
-pub data Listing { rows: List<LateAsset>, left_out: Int }
-
-pub fn listing(outcome: Outcome, most_rows: Int?) -> Listing {
+pub fn Shortlist.new(outcome: Outcome, most_rows: Int?) -> Shortlist {
   claim result.rows.size + result.left_out == outcome.late_assets().size
   claim match most_rows {
     some(most) => result.rows.size == min(most, outcome.late_assets().size)
@@ -47,16 +31,34 @@ pub fn listing(outcome: Outcome, most_rows: Int?) -> Listing {
     result.rows.has(late) or every row in result.rows { is_preferred(outcome, row, late) }
   }
 
-  most = most_rows else return Listing { rows: outcome.late_assets(), left_out: 0 }
-  selection = select(outcome, most)
-  Listing { rows: selection.in_play_order(outcome), left_out: selection.left_out }
+  var rows = outcome.late_assets()
+  late_count = rows.size
+  if most_rows is some(most) and most < late_count {
+    rows.sort_by(late => rank(outcome, late))
+    rows.truncate(most)
+    rows.sort_by(late => (outcome.deliveries[late.asset].needed, late.asset))
+  }
+
+  Shortlist { left_out: late_count - rows.size, rows }
+}
+
+// The same rows in the order that they were chosen, for where there's room for only some of them.
+pub fn Shortlist.worst_first(self, outcome: Outcome) -> List<LateAsset> {
+  @rows.sorted_by(late => rank(outcome, late))
+}
+
+// The asset that sets the head start comes first, then the longest stalls, and then the latest
+// assets. Sorts are stable, so a tie goes to the one that's needed first, and then that's read
+// first.
+fn rank(outcome: Outcome, late: LateAsset) -> (Bool, i128, i128) {
+  (outcome.deciding_asset != late.asset, -late.stall_ms, -late.late_ms)
 }
 
 // If a table has any row, it has the asset that sets the head start.
 pub proof fn the_deciding_asset_is_never_cut(setup: Setup, drive: Drive, most: Int) {
   require most >= 1, is_countable(setup.assets)
   require every asset in setup.assets { asset.size <= setup.buffer }
-  claim if setup.run_on(drive) returns outcome and listing(outcome, most) returns cut {
+  claim if setup.run_on(drive) returns outcome and Shortlist(outcome, most) returns cut {
     cut.rows.size + cut.left_out == 0 or cut.rows.any(row => outcome.deciding_asset == row.asset)
   }
 

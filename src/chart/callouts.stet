@@ -1,6 +1,7 @@
 // Writes the names of the worst assets on the plot, each with a line down to where it's missed.
 import markup
-import ../outcome { LateAsset, Outcome, Setup }
+import ../outcome { Outcome, Setup }
+import ../shortlist { Shortlist }
 import ./frame { Frame }
 import ./plot
 import ./svg { Font, Pen, Rect }
@@ -13,12 +14,12 @@ const most_lifts = 3
 
 data Callout { label: Rect, leader: Rect }
 
-// The first assets get the first choice of room. One that finds none is still in the list below.
-pub fn draw(frame: Frame, setup: Setup, outcome: Outcome, worst: [LateAsset]) -> List<Html> {
+// The worst assets get the first choice of room. One that finds none is still in the list below.
+pub fn draw(frame: Frame, setup: Setup, outcome: Outcome, named: Shortlist) -> List<Html> {
   needed = plot.demand_curve(frame, outcome, outcome.play_start)
   delivered = plot.delivery_curve(frame, outcome)
   var taken = List<Rect>(), parts = List<Html>()
-  for late in worst {
+  for late in named.worst_first(outcome) {
     name = font.shorten(setup.assets[late.asset].name, widest)
     x = frame.x(outcome.play_start + outcome.deliveries[late.asset].needed)
     width = font.width_of(name)

@@ -2,7 +2,7 @@
 import markup
 import ../outcome { LateAsset, Outcome, Setup }
 import ../report
-import ../shortlist { Selection }
+import ../shortlist { Shortlist }
 import ../units { ms_text }
 import ./frame { Frame, width }
 import ./palette { Sight, shortfall_color, shortfall_opacity }
@@ -10,20 +10,20 @@ import ./svg { Font, Rect }
 
 const row_height = 24
 
-pub fn height(selection: Selection) -> Int {
-  (selection.worst.size + if selection.left_out > 0 { 1 } else { 0 }) * row_height
+pub fn height(named: Shortlist) -> Int {
+  (named.rows.size + if named.left_out > 0 { 1 } else { 0 }) * row_height
 }
 
-pub fn draw(frame: Frame, setup: Setup, outcome: Outcome, selection: Selection) -> List<Html> {
+pub fn draw(frame: Frame, setup: Setup, outcome: Outcome, named: Shortlist) -> List<Html> {
   var parts = List<Html>()
-  for index, late in selection.in_play_order(outcome) {
+  for index, late in named.rows {
     contents = row(frame, outcome, late, setup.assets[late.asset].name)
     parts.push(svg.group("late", contents, y: index * row_height))
   }
 
-  if selection.left_out > 0 {
-    rest = report.describe_left_out(selection.left_out)
-    parts.push(svg.text(0, selection.worst.size * row_height + 12, rest, Font { color: :muted }))
+  if named.left_out > 0 {
+    rest = report.describe_left_out(named.left_out)
+    parts.push(svg.text(0, named.rows.size * row_height + 12, rest, Font { color: :muted }))
   }
 
   parts

@@ -3,7 +3,7 @@
 import markup
 import ../outcome { Outcome, Setup }
 import ../report
-import ../shortlist
+import ../shortlist { Shortlist }
 import ../units { ms_text, speed_text }
 import ./callouts
 import ./frame { Frame, height, width }
@@ -50,13 +50,13 @@ pub fn Panel.heading_height(self) -> Int { notes_top + @notes.size * note_pitch 
 // The time axis reaches `end_ms`, and at most `most_names` late assets are named.
 pub fn Panel.draw(self, end_ms: F64, plot_top: Int, most_names: Int) -> Drawing {
   frame = Frame(@setup, end_ms, @outcome.drive)
-  named = shortlist.select(@outcome, most_names)
+  named = Shortlist(@outcome, most_names)
   strips_top = plot_top + height + 44
   list_top = strips_top + strips.height + 8
   parts: List<Html> = [
     svg.group("heading", @heading()),
     svg.group("plot", plot.draw(frame, @outcome), y: plot_top),
-    svg.group("callouts", callouts.draw(frame, @setup, @outcome, named.worst), y: plot_top),
+    svg.group("callouts", callouts.draw(frame, @setup, @outcome, named), y: plot_top),
     svg.group("strips", strips.draw(frame, @outcome), y: strips_top),
     svg.group("late-list", late_list.draw(frame, @setup, @outcome, named), y: list_top),
   ]
