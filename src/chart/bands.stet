@@ -36,15 +36,14 @@ pub fn of_bottlenecks(frame: Frame, stretches: [Stretch]) -> List<Band> {
 pub fn of_play(frame: Frame, play_start: Ticks, stalls: [Stall]) -> List<Band> {
   stalled = column_time.covered_by(frame, stalls.map(stall => (stall.from, stall.to)))
   whole_column = column_time.whole(frame)
+  screen_end = frame.x(play_start)
   sights = List.filled_by(width, x => {
-    if stalled[x].mul_int(2).compare(whole_column) >= 0 {
+    if stalled[x].is_zero() {
+      if x < screen_end { Sight.loading_screen } else { Sight.play }
+    } else if stalled[x].mul_int(2).compare(whole_column) >= 0 {
       Sight.stall
-    } else if not stalled[x].is_zero() {
-      Sight.brief_stalls
-    } else if x < frame.x(play_start) {
-      Sight.loading_screen
     } else {
-      Sight.play
+      Sight.brief_stalls
     }
   })
 
@@ -57,19 +56,17 @@ fn shares_by_column(frame: Frame, stretches: [Stretch]) -> List<List<Share>> {
   last = stretches.last() else return []
   loading = column_time.covered_by(frame, [(0, last.to)])
   blamed = Bottleneck.all.map(bottleneck => {
-    spans = stretches.filter_map(one => if one.bottleneck == bottleneck {
-      (one.from, one.to)
-    } else {
-      none
-    })
-
-    (bottleneck, column_time.covered_by(frame, spans))
+    (bottleneck, column_time.covered_by(frame, spans_of(stretches, bottleneck)))
   })
 
   List.filled_by(max(frame.x(last.to), 1), x => blamed.map(((bottleneck, times)) => {
     fraction = times[x].divide_to_float(loading[x]) else panic("the column has some loading")
     Share { bottleneck, fraction }
   }))
+}
+
+fn spans_of(stretches: [Stretch], bottleneck: Bottleneck) -> List<(Ticks, Ticks)> {
+  stretches.filter_map(one => if one.bottleneck == bottleneck { (one.from, one.to) } else { none })
 }
 
 fn solid(color: Color) -> List<Layer> { [Layer { color, top: 0, bottom: thickness }] }
