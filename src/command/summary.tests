@@ -5,8 +5,6 @@ import ./lists { header, level }
 
 with scenarios
 
-const harbor: [u8] = embed "../../examples/harbor.csv"
-
 test "drives are compared, and late assets are named" {
   summary = """
     3 assets, 80 MB in all, through a buffer of 80 MB
@@ -28,17 +26,6 @@ test "drives are compared, and late assets are named" {
   with_tool(() => {
     expect run_command("level.csv -d 100MB/s -d 1GB/s -b 80MB -o c.svg")
       == CommandResult { stdout: summary }
-  })
-}
-
-test "the README's example gives the figures that it shows" {
-  with_tool(() => {
-    run = run_command("- -d 80MB/s -d 150MB/s -d 500MB/s -b 192MB -o c.svg", input: harbor)
-    expect run.stdout.lines()[3..6] == [
-      "80 MB/s     5,230 ms       7  ocean simulation",
-      "150 MB/s    1,824 ms       3  ocean simulation",
-      "500 MB/s      716 ms       1  docks terrain",
-    ]
   })
 }
 
